@@ -1,0 +1,101 @@
+// How much of one policy's premium is still unearned at the end of a month.
+import time { Date, YearMonth }
+
+pub type Cents = Int where it >= 0
+pub type Term = Int where it >= 1
+
+pub table Method | label: Str {
+  daily          | "daily"
+  twenty_fourths | "24ths"
+  rule_of_78     | "rule of 78"
+}
+
+pub data Policy { written: Date, term: Term, premium: Cents, method: Method }
+  where fits_calendar(written, term)
+
+// Dates end with the year 9999, so a policy has to expire by then.
+pub fn fits_calendar(written: Date, term: Term) -> Bool {
+  term <= (9999 - written.year) * 12 + 12 - written.month
+}
+
+// The first day without cover: the same day of the month as the writing date, or the month's last
+// day if it's too short for that.
+fn Policy.expiry(self) -> Date {
+  @written.plus_months(@term) else panic("a policy fits the calendar")
+}
+
+// This is 0 in the writing month, and negative before it.
+pub fn Policy.age(self, month: YearMonth) -> Int { @written.year_month().months_until(month) }
+
+// The fraction of a premium that's unearned.
+data Share { left: Int, whole: Int }
+
+fn Policy.unearned_share(self, month: YearMonth) -> Share {
+  require 0 <= @age(month) < @term
+  claim 0 <= result.left < result.whole
+
+  match @method {
+    // The writing date and the valuation date are both earned days.
+    :daily => {
+      expiry = @expiry()
+      Share {
+        left: max(time.days_between(month.last_day(), expiry) - 1, 0),
+        whole: time.days_between(@written, expiry),
+      }
+    }
+
+    // Cover is taken to start in the middle of the writing month, so this counts half months.
+    :twenty_fourths => Share { left: 2 * (@term - @age(month)) - 1, whole: 2 * @term }
+
+    // The months weigh term, term - 1, … 1, starting with the writing month.
+    :rule_of_78 => Share {
+      left: sum_of_digits(@term - @age(month) - 1),
+      whole: sum_of_digits(@term),
+    }
+  }
+}
+
+fn sum_of_digits(months: Int) -> Int { months * (months + 1) / 2 }
+
+// Returns none before the writing month, when the policy isn't on the books yet.
+pub fn Policy.unearned(self, month: YearMonth) -> Cents? {
+  claim never panics
+  claim (result is none) == (@age(month) < 0)
+  claim if result is some(amount) { 0 <= amount <= @premium }
+
+  // Nothing is held once the term has run out.
+  claim if @age(month) >= @term { result == 0 }
+
+  // The amount is within half a cent of the exact share.
+  claim if result is some(amount) and @age(month) < @term {
+    share = @unearned_share(month)
+    -share.whole < 2 * (amount * share.whole - @premium * share.left) <= share.whole
+  }
+
+  if @age(month) < 0 { return none }
+  if @age(month) >= @term { return 0 }
+  share = @unearned_share(month)
+  @premium.mul_div(share.left, share.whole, :half_up) else panic("a share is less than the whole")
+}
+
+pub proof fn unearned_never_rises(policy: Policy, earlier: YearMonth, later: YearMonth) {
+  require earlier.months_until(later) >= 0
+  claim if policy.unearned(earlier) is some(before) {
+    policy.unearned(later) is some(after) and after <= before
+  }
+
+  if policy.age(earlier) >= 0 and policy.age(later) < policy.term {
+    share_never_rises(policy, earlier, later)
+    first = policy.unearned_share(earlier)
+    second = policy.unearned_share(later)
+    prove policy.premium * second.left <= policy.premium * first.left
+  }
+}
+
+proof fn share_never_rises(policy: Policy, earlier: YearMonth, later: YearMonth) {
+  require 0 <= policy.age(earlier) <= policy.age(later) < policy.term
+  claim policy.unearned_share(later).whole == policy.unearned_share(earlier).whole
+  claim policy.unearned_share(later).left <= policy.unearned_share(earlier).left
+
+  time.epoch_day_is_monotonic(later.last_day(), earlier.last_day())
+}

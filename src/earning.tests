@@ -1,0 +1,89 @@
+pub fn month(text: Str) -> YearMonth { YearMonth.parse(text) else panic("not a month") }
+
+pub fn policy(written: Str, term: Term, premium: Cents, method: Method) -> Policy {
+  Policy { written: Date.parse(written) else panic("not a date"), term, premium, method }
+}
+
+test "daily earning counts the days of cover after the month's end" {
+  annual = policy("2026-01-15", 12, 36_500, :daily)
+  expect annual.unearned(month("2025-12")) is none
+  expect annual.unearned(month("2026-01")) == 34_800
+  expect annual.unearned(month("2026-02")) == 32_000
+  expect annual.unearned(month("2026-12")) == 1_400
+  expect annual.unearned(month("2027-01")) == 0
+}
+
+test "daily earning knows leap years and short months" {
+  expect policy("2028-01-01", 12, 36_600, :daily).unearned(month("2028-02")) == 30_600
+  expect policy("2026-01-31", 1, 2_800, :daily).unearned(month("2026-01")) == 2_700
+  expect policy("2026-01-01", 1, 3_100, :daily).unearned(month("2026-01")) == 0
+}
+
+test "24ths earns half a month first and last, whatever the day" {
+  annual = policy(each("2026-01-01", "2026-01-31"), 12, 2_400, :twenty_fourths)
+  expect annual.unearned(month("2026-01")) == 2_300
+  expect annual.unearned(month("2026-02")) == 2_100
+  expect annual.unearned(month("2026-12")) == 100
+  expect annual.unearned(month("2027-01")) == 0
+}
+
+test "the rule of 78 earns 12/78, then 11/78, whatever the day" {
+  annual = policy(each("2026-01-01", "2026-01-31"), 12, 7_800, :rule_of_78)
+  expect annual.unearned(month("2026-01")) == 6_600
+  expect annual.unearned(month("2026-02")) == 5_500
+  expect annual.unearned(month("2026-11")) == 100
+  expect annual.unearned(month("2026-12")) == 0
+}
+
+test "half a cent rounds up" {
+  expect policy("2026-01-01", 1, 5, :twenty_fourths).unearned(month("2026-01")) == 3
+}
+
+test "the largest premium and the longest term are exact" {
+  largest = policy("2026-01-01", 12, Int.max_value(), :twenty_fourths)
+  expect largest.unearned(month("2026-01")) == 8_839_064_868_652_493_482
+  longest = policy("0000-01-31", 119_999, 239_998, :twenty_fourths)
+  expect longest.unearned(month("9999-11")) == 1
+}
+
+type ShortTerm = Int where 1 <= it <= 40
+type DayOffset = Int where 0 <= it <= 1500
+type MonthOffset = Int where 0 <= it <= 45
+
+// Lists each day, half month or month of cover, as the month that earns it and its weight.
+fn schedule(subject: Policy) -> List<(YearMonth, Int)> {
+  first = subject.written.year_month()
+  var periods = List<(YearMonth, Int)>()
+  match subject.method {
+    :daily => {
+      expiry = subject.written.plus_months(subject.term) else panic("in range")
+      for day in subject.written.through(expiry) {
+        if day != expiry { periods.push((day.year_month(), 1)) }
+      }
+    }
+    :twenty_fourths => for half in 1..=2 * subject.term {
+      periods.push((first.plus_months(half / 2) else panic("in range"), 1))
+    }
+    :rule_of_78 => for index in 0..subject.term {
+      periods.push((first.plus_months(index) else panic("in range"), subject.term - index))
+    }
+  }
+
+  periods
+}
+
+test "matches a schedule that's written out in full" (
+  days: DayOffset,
+  term: ShortTerm,
+  premium: u32,
+  method: Method,
+  age: MonthOffset,
+) {
+  written = month("2098-01").first_day().plus_days(days) else panic("in range")
+  valued = written.year_month().plus_months(age) else panic("in range")
+  subject = Policy { written, term, premium, method }
+  periods = schedule(subject)
+  whole = periods.sum(((_, weight)) => weight)
+  left = periods.sum(((earned_in, weight)) => if earned_in > valued { weight } else { 0 })
+  expect subject.unearned(valued) == (2 * Int(premium) * left + whole) / (2 * whole)
+}
