@@ -1,0 +1,48 @@
+import ./earning { policy }
+
+const header = "written,term_months,premium_cents,method\n"
+
+test "any policy that's written out reads back the same" (original: Policy) {
+  row = "{original.written},{original.term},{original.premium},{original.method.label}"
+  expect parse("{header}{row}") == [original]
+}
+
+test "a spreadsheet's export is read, with its other columns and in any order" {
+  text = "\u{feff}Insured, Method ,premium_cents,written,term_months\r\n"
+    + "\"Ames, J\",Rule-of-78, 7800 ,2026-01-15,12\r\n\r\nBell,24ths,0,2025-03-01,6\r\n"
+  expect parse(text)
+    == [policy("2026-01-15", 12, 7800, :rule_of_78), policy("2025-03-01", 6, 0, :twenty_fourths)]
+}
+
+table Mistake   | row: Str                                   | problem: Problem {
+  no_such_day   | "2026-02-29,12,100,daily"                  | :bad_date
+  local_date    | "01/02/2026,12,100,daily"                  | :bad_date
+  no_term       | "2026-01-01,0,100,daily"                   | :bad_term
+  part_month    | "2026-01-01,1.5,100,daily"                 | :bad_term
+  last_year     | "9999-01-01,12,100,daily"                  | :late_expiry
+  endless       | "2026-01-01,9223372036854775807,100,daily" | :late_expiry
+  refund        | "2026-01-01,12,-1,daily"                   | :bad_premium
+  dollars       | "2026-01-01,12,100.00,daily"               | :bad_premium
+  blank_premium | "2026-01-01,12,,daily"                     | :bad_premium
+  huge_premium  | "2026-01-01,12,9223372036854775808,daily"  | :bad_premium
+  other_method  | "2026-01-01,12,100,8ths"                   | :bad_method
+  huge_total    | "2026-01-01,12,9223372036854775807,daily"  | :total_too_high
+}
+
+test "a wrong policy is refused, with its line" {
+  mistake = each(Mistake.all)
+  expect parse("{header}2026-01-01,12,1,daily\n\n{mistake.row}\n") fails InvalidLine {
+    line: 4,
+    problem: mistake.problem,
+  }
+}
+
+expect parse(header).is_empty()
+expect parse(each("", "written,method\n")) fails InvalidLine { line: 1, problem: :missing_column }
+
+expect parse("{header}2026-01-01,12,1,000,daily") fails csv.ParseError {
+  line: 2,
+  kind: :wrong_cell_count,
+}
+
+expect parse("Written,{header}") fails csv.ParseError { kind: :duplicate_column, .. }
