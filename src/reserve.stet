@@ -1,0 +1,158 @@
+// The reserve table: unearned premium by writing month and valuation month.
+import time { YearMonth }
+import ./earning { Cents, Policy }
+
+// A row has a cell for each valuation month, which is none before the row's own month.
+pub data Row { written: YearMonth, cells: List<Cents?> }
+
+pub type Table {
+  pub readonly months: List<YearMonth>,
+  pub readonly rows: List<Row>,
+  pub readonly reserves: List<Cents>,
+}
+  claim @reserves.size == @months.size
+  claim every row in @rows { row.cells.size == @months.size }
+
+  // Each column's cells sum exactly to that month's booked reserve.
+  claim every column in 0..@months.size {
+    @rows.sum(row => row.amount(column)) == @reserves[column]
+  }
+
+spec fn Row.amount(self, column: Int) -> Int {
+  if 0 <= column < @cells.size { @cells[column] else 0 } else { 0 }
+}
+
+// What a policy adds to a month's reserve.
+fn held(policy: Policy, month: YearMonth) -> Int { policy.unearned(month) else 0 }
+
+fn reserve(policies: [Policy], month: YearMonth) -> Cents {
+  claim result == policies.sum(policy => held(policy, month))
+
+  policies.sum(policy => held(policy, month))
+}
+
+fn cohort_row(written: YearMonth, cohort: [Policy], months: [YearMonth]) -> Row {
+  claim result.written == written and result.cells.size == months.size
+  claim every column in 0..months.size {
+    if written.months_until(months[column]) < 0 {
+      result.cells[column] is none
+    } else {
+      result.cells[column] is some(amount)
+        and amount == cohort.sum(policy => held(policy, months[column]))
+    }
+  }
+
+  var cells = List<Cents?>()
+  for month in months {
+    cells.push(if written.months_until(month) < 0 { none } else { reserve(cohort, month) })
+  }
+
+  Row { written, cells }
+}
+
+fn Row.holds_premium(self) -> Bool { @cells.any(cell => cell is some(amount) and amount > 0) }
+
+// One row for each month in which a policy was written, in no particular order.
+fn cohort_rows(policies: [Policy], months: [YearMonth]) -> List<Row> {
+  claim every row in result { is_row_of(row, policies, months) }
+  claim every column in 0..months.size {
+    result.sum(row => row.amount(column)) == policies.sum(policy => held(policy, months[column]))
+  }
+
+  cohorts = policies.group_by(policy => policy.written.year_month())
+  writing_months = cohorts.keys()
+  var rows = List<Row>()
+  for at, written in writing_months {
+    invariant every row in rows { is_row_of(row, policies, months) }
+    invariant every column in 0..months.size {
+      rows.sum(row => row.amount(column))
+        == held_by_cohorts(policies, writing_months[..at], months[column])
+    }
+
+    cohort = cohorts.get(written) else panic("it's one of the keys")
+    prove identical(cohort, written_in(policies, written))
+    prove every month in months {
+      held_by_cohorts(policies, writing_months[..at + 1], month)
+        == held_by_cohorts(policies, writing_months[..at], month)
+          + written_in(policies, written).sum(policy => held(policy, month))
+    } by {
+      one_more_cohort(policies, writing_months[..at], written, month)
+    }
+
+    rows.push(cohort_row(written, cohort, months))
+  }
+
+  rows
+}
+
+spec fn held_by_cohorts(policies: [Policy], writing_months: [YearMonth], month: YearMonth) -> Int {
+  policies.sum(policy => {
+    if writing_months.has(policy.written.year_month()) { held(policy, month) } else { 0 }
+  })
+}
+
+proof fn one_more_cohort(policies: [Policy], done: [YearMonth], next: YearMonth, month: YearMonth) {
+  require not done.has(next)
+  claim held_by_cohorts(policies, done + [next], month)
+    == held_by_cohorts(policies, done, month)
+      + written_in(policies, next).sum(policy => held(policy, month))
+
+  if policies.size > 0 {
+    one_more_cohort(policies[..policies.size - 1], done, next, month)
+  }
+}
+
+// Puts the rows in order of writing month, and leaves out those with nothing unearned.
+fn rows_to_show(rows: [Row]) -> List<Row> {
+  claim every row in result { rows.has(row) }
+  claim every column: Int {
+    result.sum(row => row.amount(column)) == rows.sum(row => row.amount(column))
+  }
+
+  rows.filter(row => row.holds_premium()).sorted_by(row => row.written)
+}
+
+// The premiums must add up to no more than an Int holds, which `policy_file.parse` sees to.
+pub fn tabulate(policies: [Policy], months: [YearMonth]) -> Table {
+  claim result.months == months
+  claim every row in result.rows { is_row_of(row, policies, months) }
+
+  // The booked reserve is the sum of the per-policy amounts.
+  claim every column in 0..months.size {
+    result.reserves[column] == policies.sum(policy => held(policy, months[column]))
+  }
+
+  rows = rows_to_show(cohort_rows(policies, months))
+
+  // The reserves come from the policies and not from the cells, so that their agreeing means
+  // something.
+  reserves = months.map(month => reserve(policies, month))
+  Table { months, rows, reserves }
+}
+
+// Each cell holds the policies of the row's own writing month, and no others.
+spec fn is_row_of(row: Row, policies: [Policy], months: [YearMonth]) -> Bool {
+  row.cells.size == months.size and every column in 0..months.size {
+    row.amount(column)
+      == written_in(policies, row.written).sum(policy => held(policy, months[column]))
+  }
+}
+
+spec fn written_in(policies: [Policy], month: YearMonth) -> [Policy] {
+  policies.filter(policy => policy.written.year_month() == month)
+}
+
+pub fn Table.largest_cell(self) -> Cents {
+  claim every row in @rows {
+    every cell in row.cells { (cell else 0) <= result }
+  }
+
+  var largest = 0
+  for row in @rows {
+    for cell in row.cells {
+      if cell is some(amount) { largest = max(largest, amount) }
+    }
+  }
+
+  largest
+}
