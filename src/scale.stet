@@ -1,0 +1,76 @@
+// The color scale, from pale for nothing unearned to dark for the largest cell.
+import shading { srgb }
+import ./earning { Cents }
+
+pub data Color { red: u8, green: u8, blue: u8 }
+
+pub const white = Color { red: 255, green: 255, blue: 255 }
+pub const black = Color { red: 0, green: 0, blue: 0 }
+
+// Comparing each channel makes this hold by any measure of lightness, and in a gray photocopy.
+pub fn Color.is_no_lighter_than(self, other: Color) -> Bool {
+  @red <= other.red and @green <= other.green and @blue <= other.blue
+}
+
+const darkest_step = 255
+type Step = Int where 0 <= it <= darkest_step
+
+// The blending is in floats, so the order of its results is checked, as the program is built.
+type Ramp = List<Color> where it.size == darkest_step + 1 and darkens(it)
+
+fn darkens(colors: [Color]) -> Bool {
+  every i in 0..colors.size {
+    every j in i..colors.size { colors[j].is_no_lighter_than(colors[i]) }
+  }
+}
+
+// No channel may rise from one stop to the next.
+const stops: List<u32> = [0xeef5f9, 0xb4dfe8, 0x6dbcd6, 0x358cbf, 0x1b5699, 0x0b2257]
+
+const ramp: Ramp = List.filled_by(darkest_step + 1, step => blend(step))
+
+fn blend(step: Step) -> Color {
+  span = darkest_step / (stops.size - 1)
+  stop = min(step / span, stops.size - 2)
+  light = srgb(stops[stop]).mix(srgb(stops[stop + 1]), F32(step - stop * span) / F32(span))
+  [red, green, blue, _] = light.opaque().to_packed().le_bytes()
+  Color { red, green, blue }
+}
+
+// This rounds up, so that only zero gets the palest step.
+fn step_of(amount: Cents, largest: Cents) -> Step {
+  require amount <= largest
+  claim (result == 0) == (amount == 0)
+  claim if amount > 0 {
+    (result - 1) * largest < amount * darkest_step <= result * largest
+  }
+
+  if amount == 0 { return 0 }
+  Int(darkest_step).mul_div(amount, largest, :ceiling) else panic("a share is at most the whole")
+}
+
+// The scale is linear, and `largest` is the amount at its dark end.
+pub fn shade(amount: Cents, largest: Cents) -> Color {
+  require amount <= largest
+
+  ramp[step_of(amount, largest)]
+}
+
+pub proof fn larger_is_never_lighter(smaller: Cents, larger: Cents, largest: Cents) {
+  require smaller <= larger <= largest
+  claim shade(larger, largest).is_no_lighter_than(shade(smaller, largest))
+}
+
+// Relative luminance, as WCAG defines it.
+fn Color.luminance(self) -> F32 {
+  light = srgb((u32(@red) << 16) | (u32(@green) << 8) | u32(@blue))
+  0.2126 * light.r + 0.7152 * light.g + 0.0722 * light.b
+}
+
+// Black and white have the same contrast against a color of this luminance.
+const even_contrast: F32 = 0.179
+
+// The color for text that's written on this one.
+pub fn Color.ink(self) -> Color {
+  if @luminance() > even_contrast { black } else { white }
+}

@@ -1,0 +1,21 @@
+test "the scale runs from the first stop to the last" {
+  largest = each(1, 255, 1_000_003, Int.max_value())
+  expect shade(0, largest) == Color { red: 0xee, green: 0xf5, blue: 0xf9 }
+  expect shade(largest, largest) == Color { red: 0x0b, green: 0x22, blue: 0x57 }
+}
+
+expect shade(0, 0) == ramp[0]
+expect shade(40, 100) == Color { red: 0x6d, green: 0xbc, blue: 0xd6 }
+
+test "every tenth of the scale is plainly darker than the one before" {
+  tenth = each(1..=10)
+  expect shade(tenth, 10).luminance() < 0.9 * shade(tenth - 1, 10).luminance()
+}
+
+test "text has a contrast of 4.5 or more on every shade" {
+  for color in ramp {
+    paper = color.luminance() + 0.05
+    ink = color.ink().luminance() + 0.05
+    expect max(paper, ink) / min(paper, ink) >= 4.5
+  }
+}
