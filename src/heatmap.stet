@@ -1,0 +1,171 @@
+// Lays out the reserve table as a heatmap.
+import ./drawing { Drawing, Label, Rectangle, text_width }
+import ./earning { Cents }
+import ./report { money }
+import ./reserve { Table }
+import ./scale { Color }
+
+const title = "Unearned premium reserve"
+const across_caption = "Valuation month"
+const blank_caption = "Not yet written"
+
+const margin = 40
+const padding = 10
+const line_height = 36
+const cell_gap = 2
+const rule_thickness = 2
+const gray = Color { red: 0x59, green: 0x63, blue: 0x6e }
+
+const legend_top = margin + 56
+const legend_height = 24
+const legend_slices = 120
+const captions_top = legend_top + legend_height + 2 * line_height
+
+// The grid starts after the longest heading of a row.
+const grid_left = margin + text_width("Written") + 2 * padding
+
+data Grid { top: Int, cell_width: Int, cell_height: Int }
+
+fn Grid.x(self, column: Int) -> Int { grid_left + column * @cell_width }
+fn Grid.y(self, row: Int) -> Int { @top + row * @cell_height }
+
+// The label of a column, or one of its amounts, in the line of text that starts at `top`.
+fn Grid.column_label(self, column: Int, top: Int, text: Text) -> Label {
+  Label { x: @x(column + 1) - cell_gap - padding, y: top + line_height / 2, text, anchor: :end }
+}
+
+fn grid_for(reserves: Table) -> Grid {
+  // No cell is larger than the total under it.
+  widest = max(text_width("YYYY-MM"), text_width(money(reserves.reserves.max() else 0)))
+  Grid {
+    top: captions_top + 2 * line_height,
+    cell_width: widest + 2 * padding + cell_gap,
+    cell_height: line_height + cell_gap,
+  }
+}
+
+pub fn draw(reserves: Table) -> Drawing {
+  grid = grid_for(reserves)
+  largest = reserves.largest_cell()
+  var picture = Drawing { width: 0, height: 0 }
+  picture.labels.push(Label { x: margin, y: margin + padding, text: title, size: :large })
+  legend_right = add_legend(edit picture, largest)
+  add_headings(edit picture, reserves, grid)
+  add_cells(edit picture, reserves, grid, largest)
+  totals_bottom = add_totals(edit picture, reserves, grid)
+  picture.width = max(legend_right, grid.x(reserves.months.size)) + margin
+  picture.height = totals_bottom + margin
+  picture
+}
+
+// Returns the x at which the legend ends.
+fn add_legend(edit picture: Drawing, largest: Cents) -> Int {
+  // There has to be room for three amounts under the bar, one of them centered.
+  slice_width = max(4, (3 * text_width(money(largest)) + 4 * padding).ceil_div(legend_slices))
+  for slice in 0..legend_slices {
+    amount = largest.mul_div(slice, legend_slices - 1, :half_up) else panic("it's a share")
+    picture.rectangles.push(Rectangle {
+      x: margin + slice * slice_width,
+      y: legend_top,
+      width: slice_width,
+      height: legend_height,
+      color: scale.shade(amount, largest),
+    })
+  }
+
+  bar_right = margin + legend_slices * slice_width
+  y = legend_top + legend_height + line_height / 2
+  picture.labels.append([
+    Label { x: margin, y, text: money(0), color: gray },
+    Label {
+      x: (margin + bar_right) / 2,
+      y,
+      text: money(largest / 2),
+      anchor: :middle,
+      color: gray,
+    },
+    Label { x: bar_right, y, text: money(largest), anchor: :end, color: gray },
+  ])
+
+  add_blank_key(edit picture, bar_right + margin)
+}
+
+// Explains the cells that aren't shaded, and returns the x at which that ends.
+fn add_blank_key(edit picture: Drawing, x: Int) -> Int {
+  side = legend_height
+  picture.rectangles.append([
+    Rectangle { x, y: legend_top, width: side, height: side, color: gray },
+    Rectangle {
+      x: x + 1,
+      y: legend_top + 1,
+      width: side - 2,
+      height: side - 2,
+      color: scale.white,
+    },
+  ])
+
+  text_left = x + side + padding
+  picture.labels.push(Label {
+    x: text_left,
+    y: legend_top + side / 2,
+    text: blank_caption,
+    color: gray,
+  })
+
+  text_left + text_width(blank_caption)
+}
+
+fn add_headings(edit picture: Drawing, reserves: Table, grid: Grid) {
+  picture.labels.append([
+    Label { x: grid_left, y: captions_top + line_height / 2, text: across_caption, color: gray },
+    Label { x: margin, y: grid.top - line_height / 2, text: "Written", color: gray },
+  ])
+
+  for column, month in reserves.months {
+    picture.labels.push(grid.column_label(column, captions_top + line_height, "{month}"))
+  }
+
+  for index, row in reserves.rows {
+    y = grid.y(index) + (grid.cell_height - cell_gap) / 2
+    picture.labels.push(Label { x: margin, y, text: "{row.written}" })
+  }
+}
+
+fn add_cells(edit picture: Drawing, reserves: Table, grid: Grid, largest: Cents) {
+  for index, row in reserves.rows {
+    for column, cell in row.cells {
+      amount = cell else continue
+      color = scale.shade(amount, largest)
+      picture.rectangles.push(Rectangle {
+        x: grid.x(column),
+        y: grid.y(index),
+        width: grid.cell_width - cell_gap,
+        height: grid.cell_height - cell_gap,
+        color,
+      })
+
+      label = grid.column_label(column, grid.y(index), money(amount))
+      picture.labels.push(Label { ..label, color: color.ink() })
+    }
+  }
+}
+
+// Returns the y at which the totals end.
+fn add_totals(edit picture: Drawing, reserves: Table, grid: Grid) -> Int {
+  rule_top = grid.y(reserves.rows.size) + cell_gap
+  picture.rectangles.push(Rectangle {
+    x: margin,
+    y: rule_top,
+    width: grid.x(reserves.months.size) - cell_gap - margin,
+    height: rule_thickness,
+    color: scale.black,
+  })
+
+  top = rule_top + rule_thickness
+  picture.labels.push(Label { x: margin, y: top + line_height / 2, text: "Reserve" })
+  for column, total in reserves.reserves {
+    picture.labels.push(grid.column_label(column, top, money(total)))
+  }
+
+  top + line_height
+}
