@@ -1,32 +1,59 @@
 import cli
 import io
 import time { YearMonth }
+import ./heatmap
 import ./policy_file
 import ./report
-import ./reserve
+import ./reserve { Table }
+import ./svg
 
-// Prints the unearned premium reserve by writing month and valuation month.
+// Prints the unearned premium reserve by writing month and valuation month, and saves it as a
+// heatmap.
 data Options {
   policies: cli.File,  // a CSV file with the columns written, term_months, premium_cents and method
   first: YearMonth,    // the first valuation month
   last: YearMonth,     // the last valuation month
+  out: cli.File,       // where to save the heatmap, ending in .svg
 } where first <= last, "--from is after --to"
 
 Options is cli.Cli {
-  policies as "POLICIES", first as "--from YYYY-MM", last as "--to YYYY-MM"
+  policies as "POLICIES", first as "--from YYYY-MM", last as "--to YYYY-MM", out as "-o --out FILE"
+}
+
+type Format = svg
+
+fn format_of(name: Str) -> Format? {
+  (_, extension) = name.cut_last('.')
+  Format.from_name((try extension).lower_ascii())
+}
+
+fn save_heatmap(reserves: Table, format: Format, path: Path) {
+  picture = heatmap.draw(reserves)
+  io.save_with(path, add => match format {
+    :svg => svg.write(picture, add)
+  })
 }
 
 fn main() -> u8 {
   options = cli.read<Options>("unearned") catch e { return cli.report(e) }
-  text = io.read_text(options.policies.path()) catch e { return io.report(1, "unearned: {e}") }
+  format = format_of(options.out.text()) else return usage_error("--out must end in .svg")
+  input = options.policies.path()
+  text = io.read_text(input) catch e { return io_error(e) }
+  overwrites_input = io.is_same_file(input, options.out.path()) catch e { return io_error(e) }
+  if overwrites_input { return usage_error("--out is the file of policies") }
+
   policies = policy_file.parse(text) catch e {
     return io.report(1, "unearned: {options.policies}: {e}")
   }
 
   reserves = reserve.tabulate(policies, options.first.through(options.last))
-  io.write_stdout(report.render(reserves)) catch e {
-    return io.report(1, "unearned: the table wasn't printed: {e}")
-  }
 
+  // Saving comes first, since a reader such as `head` ends the program by closing the pipe.
+  save_heatmap(reserves, format, options.out.path()) catch e { return io_error(e) }
+  io.write_stdout(report.render(reserves)) catch e { return io_error(e) }
   0
 }
+
+fn usage_error(message: LogLine) -> u8 { cli.report(cli.invalid("unearned", message)) }
+
+fn io_error(failure: io.Error) -> u8 { io.report(1, "unearned: {failure}") }

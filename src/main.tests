@@ -1,4 +1,4 @@
-import server/scenarios { CommandResult, run_command, write_file }
+import server/scenarios { CommandResult, read_file, run_command, write_file }
 
 const book = """
   written,term_months,premium_cents,method
@@ -19,7 +19,7 @@ const printed = """
 
   """
 
-const quarter = "--from 2026-01 --to 2026-03"
+const quarter = "--from 2026-01 --to 2026-03 --out map.svg"
 
 fn with_book(scene: fn()) {
   scenarios.run(main, autostart: false, files: [("book.csv", book)], scene)
@@ -35,32 +35,53 @@ fn expect_usage_error(arguments: Str, message: Str) {
   expect outcome.stderr.contains(message)
 }
 
-test "prints the reserve table" with scenarios {
+test "prints the reserve table and saves the heatmap" with scenarios {
   with_book(() => {
     expect run_command("book.csv {quarter}") == CommandResult { stdout: printed }
+    saved = read_file("map.svg") else panic("it wasn't saved")
+    expect saved.starts_with("<svg ") and saved.ends_with("</svg>\n")
+    expect saved.contains(">2,903.29</text>")
   })
 }
 
 test "a month with no business has a reserve of zero" with scenarios {
   with_book(() => {
-    expect run_command("book.csv --from 2020-01 --to 2020-01").stdout
+    expect run_command("book.csv --from 2020-01 --to 2020-01 -o map.svg").stdout
       .ends_with("\nWritten  2020-01\nReserve     0.00\n")
   })
 }
 
-test "a file that can't be read prints no table" with scenarios {
+test "a file that can't be read gives no table and no heatmap" with scenarios {
   with_book(() => {
     expect run_command("gone.csv {quarter}") == failure("\"gone.csv\": no such file or folder")
     write_file("bad.csv", "{book}\n2026-01-01,12,100,weekly")
     expect run_command("bad.csv {quarter}")
       == failure("bad.csv: line 6: method must be daily, 24ths or rule of 78")
+    expect read_file("map.svg") is none
   })
 }
 
 test "a wrong range is refused" with scenarios {
   with_book(() => {
-    expect_usage_error("book.csv --from 2026-03 --to 2026-01", "--from is after --to")
-    expect_usage_error("book.csv --from 2026-13 --to 2027-01", "--from")
-    expect_usage_error("book.csv --from 2026-01", "--to")
+    expect_usage_error("book.csv --from 2026-03 --to 2026-01 -o map.svg", "--from is after --to")
+    expect_usage_error("book.csv --from 2026-13 --to 2027-01 -o map.svg", "--from")
+    expect_usage_error("book.csv --from 2026-01 -o map.svg", "--to")
+  })
+}
+
+test "the heatmap is only saved in a known format, and never over the policies" with scenarios {
+  with_book(() => {
+    expect_usage_error("book.csv --from 2026-01 --to 2026-03 -o map.png", "--out must end in")
+    expect_usage_error("book.csv --from 2026-01 --to 2026-03 -o svg", "--out must end in")
+    write_file("map.svg", book)
+    expect_usage_error("./map.svg {quarter}", "--out is the file of policies")
+    expect read_file("map.svg") == book
+  })
+}
+
+test "a heatmap that can't be saved is a failure" with scenarios {
+  with_book(() => {
+    expect run_command("book.csv --from 2026-01 --to 2026-03 -o gone/map.svg")
+      == failure("\"gone/map.svg\": no such file or folder")
   })
 }

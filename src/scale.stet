@@ -7,6 +7,10 @@ pub data Color { red: u8, green: u8, blue: u8 }
 pub const white = Color { red: 255, green: 255, blue: 255 }
 pub const black = Color { red: 0, green: 0, blue: 0 }
 
+pub fn Color.hex(self) -> Text { "#{@packed().hex(6)}" }
+
+fn Color.packed(self) -> u32 { (u32(@red) << 16) | (u32(@green) << 8) | u32(@blue) }
+
 // Comparing each channel makes this hold by any measure of lightness, and in a gray photocopy.
 pub fn Color.is_no_lighter_than(self, other: Color) -> Bool {
   @red <= other.red and @green <= other.green and @blue <= other.blue
@@ -63,7 +67,7 @@ pub proof fn larger_is_never_lighter(smaller: Cents, larger: Cents, largest: Cen
 
 // Relative luminance, as WCAG defines it.
 fn Color.luminance(self) -> F32 {
-  light = srgb((u32(@red) << 16) | (u32(@green) << 8) | u32(@blue))
+  light = srgb(@packed())
   0.2126 * light.r + 0.7152 * light.g + 0.0722 * light.b
 }
 
