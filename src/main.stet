@@ -3,6 +3,7 @@ import io
 import time { YearMonth }
 import ./heatmap
 import ./policy_file
+import ./ppm
 import ./report
 import ./reserve { Table }
 import ./svg
@@ -13,14 +14,14 @@ data Options {
   policies: cli.File,  // a CSV file with the columns written, term_months, premium_cents and method
   first: YearMonth,    // the first valuation month
   last: YearMonth,     // the last valuation month
-  out: cli.File,       // where to save the heatmap, ending in .svg
+  out: cli.File,       // where to save the heatmap, ending in .svg or .ppm
 } where first <= last, "--from is after --to"
 
 Options is cli.Cli {
   policies as "POLICIES", first as "--from YYYY-MM", last as "--to YYYY-MM", out as "-o --out FILE"
 }
 
-type Format = svg
+type Format = svg | ppm
 
 fn format_of(name: Str) -> Format? {
   (_, extension) = name.cut_last('.')
@@ -31,12 +32,13 @@ fn save_heatmap(reserves: Table, format: Format, path: Path) {
   picture = heatmap.draw(reserves)
   io.save_with(path, add => match format {
     :svg => svg.write(picture, add)
+    :ppm => ppm.write(picture, add)
   })
 }
 
 fn main() -> u8 {
   options = cli.read<Options>("unearned") catch e { return cli.report(e) }
-  format = format_of(options.out.text()) else return usage_error("--out must end in .svg")
+  format = format_of(options.out.text()) else return usage_error("--out must end in .svg or .ppm")
   input = options.policies.path()
   text = io.read_text(input) catch e { return io_error(e) }
   overwrites_input = io.is_same_file(input, options.out.path()) catch e { return io_error(e) }

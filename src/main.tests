@@ -1,4 +1,4 @@
-import server/scenarios { CommandResult, read_file, run_command, write_file }
+import server/scenarios { CommandResult, read_file, read_file_bytes, run_command, write_file }
 
 const book = """
   written,term_months,premium_cents,method
@@ -41,6 +41,15 @@ test "prints the reserve table and saves the heatmap" with scenarios {
     saved = read_file("map.svg") else panic("it wasn't saved")
     expect saved.starts_with("<svg ") and saved.ends_with("</svg>\n")
     expect saved.contains(">2,903.29</text>")
+  })
+}
+
+test "saves a PPM if the name ends in that" with scenarios {
+  with_book(() => {
+    expect run_command("book.csv --from 2026-01 --to 2026-03 -o map.PPM")
+      == CommandResult { stdout: printed }
+    saved = read_file_bytes("map.PPM") else panic("it wasn't saved")
+    expect saved.starts_with("P6\n")
   })
 }
 
