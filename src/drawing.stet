@@ -21,6 +21,7 @@ pub data Label {
   anchor: Anchor = :start,
   color: Color = scale.black,
   size: TextSize = :normal,
+  is_turned: Bool = false,  // a quarter turn about x and y, so that it reads upward
 }
 
 // The background is white, and the labels go over the rectangles.
@@ -38,12 +39,23 @@ pub fn text_width(text: Str, size: TextSize = :normal) -> Int {
   text.size * dots_per_character * size.dot
 }
 
-// The x at which a label's room starts.
-pub fn Label.left(self) -> Int {
-  width = text_width(@text, @size)
-  match @anchor {
-    :start => @x
-    :middle => @x - width / 2
-    :end => @x - width
+// Where a part of a label is in the picture. `along` counts from the start of its text, and `down`
+// from halfway up its capitals, both as if it weren't turned.
+pub fn Label.part(self, along: Int, down: Int, width: Int, height: Int) -> Rectangle {
+  start = along - match @anchor {
+    :start => 0
+    :middle => text_width(@text, @size) / 2
+    :end => text_width(@text, @size)
   }
+
+  if @is_turned {
+    Rectangle { x: @x + down, y: @y - start - width, width: height, height: width, color: @color }
+  } else {
+    Rectangle { x: @x + start, y: @y + down, width, height, color: @color }
+  }
+}
+
+// The area that holds all of a label's ink.
+pub fn Label.room(self) -> Rectangle {
+  @part(0, -4 * @size.dot, text_width(@text, @size), 10 * @size.dot)
 }

@@ -1,7 +1,6 @@
 // A dot font for PPM, with just the characters that a heatmap uses.
 
 const glyph_width = 5
-pub const glyph_height = 9
 
 // The rows below a capital are for tails, as on p and y.
 pub const capital_height = 7

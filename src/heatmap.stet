@@ -16,6 +16,11 @@ const cell_gap = 2
 const rule_thickness = 2
 const gray = Color { red: 0x59, green: 0x63, blue: 0x6e }
 
+// With more columns than this, a picture that had amounts in its cells would be too wide to take
+// in. So its cells are plain squares, and the columns' labels are turned.
+const most_wide_columns = 18
+const compact_cell_side = 28
+
 const legend_top = margin + 56
 const legend_height = 24
 const legend_slices = 120
@@ -24,23 +29,42 @@ const captions_top = legend_top + legend_height + 2 * line_height
 // The grid starts after the longest heading of a row.
 const grid_left = margin + text_width("Written") + 2 * padding
 
-data Grid { top: Int, cell_width: Int, cell_height: Int }
+data Grid { top: Int, cell_width: Int, cell_height: Int, totals_height: Int, is_compact: Bool }
 
 fn Grid.x(self, column: Int) -> Int { grid_left + column * @cell_width }
 fn Grid.y(self, row: Int) -> Int { @top + row * @cell_height }
 
 // The label of a column, or one of its amounts, in the line of text that starts at `top`.
 fn Grid.column_label(self, column: Int, top: Int, text: Text) -> Label {
-  Label { x: @x(column + 1) - cell_gap - padding, y: top + line_height / 2, text, anchor: :end }
+  if @is_compact {
+    x = @x(column) + (@cell_width - cell_gap) / 2
+    Label { x, y: top + padding, text, anchor: :end, is_turned: true }
+  } else {
+    Label { x: @x(column + 1) - cell_gap - padding, y: top + line_height / 2, text, anchor: :end }
+  }
 }
 
 fn grid_for(reserves: Table) -> Grid {
+  month_room = text_width("YYYY-MM") + 2 * padding
+
   // No cell is larger than the total under it.
-  widest = max(text_width("YYYY-MM"), text_width(money(reserves.reserves.max() else 0)))
+  amount_room = text_width(money(reserves.reserves.max() else 0)) + 2 * padding
+  if reserves.months.size > most_wide_columns {
+    return Grid {
+      top: captions_top + line_height + month_room,
+      cell_width: compact_cell_side,
+      cell_height: compact_cell_side,
+      totals_height: amount_room,
+      is_compact: true,
+    }
+  }
+
   Grid {
     top: captions_top + 2 * line_height,
-    cell_width: widest + 2 * padding + cell_gap,
+    cell_width: max(month_room, amount_room) + cell_gap,
     cell_height: line_height + cell_gap,
+    totals_height: line_height,
+    is_compact: false,
   }
 }
 
@@ -144,6 +168,7 @@ fn add_cells(edit picture: Drawing, reserves: Table, grid: Grid, largest: Cents)
         color,
       })
 
+      if grid.is_compact { continue }
       label = grid.column_label(column, grid.y(index), money(amount))
       picture.labels.push(Label { ..label, color: color.ink() })
     }
@@ -167,5 +192,5 @@ fn add_totals(edit picture: Drawing, reserves: Table, grid: Grid) -> Int {
     picture.labels.push(grid.column_label(column, top, money(total)))
   }
 
-  top + line_height
+  top + grid.totals_height
 }

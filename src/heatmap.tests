@@ -56,21 +56,31 @@ test "the legend runs from zero to the largest cell" {
   expect color_at(picture, ticks[2].x - 1, legend_top) == scale.shade(1, 1)
 }
 
-// The left, top, right and bottom of a label's room.
-fn bounds(label: Label) -> (Int, Int, Int, Int) {
-  half = 4 * label.size.dot
-  (label.left(), label.y - half, label.left() + text_width(label.text, label.size), label.y + half)
+test "a long range has plain cells, with each column's month and reserve turned" {
+  policies = [policy("2026-01-15", 24, 4_800, :twenty_fourths)]
+  picture = draw(reserve.tabulate(policies, month("2026-01").through(month("2027-07"))))
+  x = label_of(picture, "2026-03").x
+  turned = picture.labels.filter(label => label.is_turned and label.x == x)
+  expect turned.map(label => label.text) == ["2026-03", "43.00"]
+
+  y = label_of(picture, "Written").y + line_height
+  expect turned[0].y < y < turned[1].y
+  expect color_at(picture, x, y) == scale.shade(4_300, 4_700)
+  expect picture.labels.count(label => label.text == "43.00") == 1
+}
+
+fn are_apart(a: Rectangle, b: Rectangle) -> Bool {
+  a.x + a.width <= b.x or b.x + b.width <= a.x or a.y + a.height <= b.y or b.y + b.height <= a.y
 }
 
 test "no label overlaps another or leaves the picture" {
   policies = [policy("2026-01-15", 36, each(0, 1, 123_456_789, Int.max_value()), :daily)]
   last = month(each("2025-12", "2026-03", "2028-12"))
   picture = draw(reserve.tabulate(policies, month("2025-12").through(last)))
-  rooms = picture.labels.map(bounds)
-  for index, (left, top, right, bottom) in rooms {
-    expect 0 <= left and right <= picture.width and 0 <= top and bottom <= picture.height
-    expect rooms[..index].all(other => {
-      other.2 <= left or right <= other.0 or other.3 <= top or bottom <= other.1
-    })
+  rooms = picture.labels.map(label => label.room())
+  for index, room in rooms {
+    expect 0 <= room.x and room.x + room.width <= picture.width
+    expect 0 <= room.y and room.y + room.height <= picture.height
+    expect rooms[..index].all(other => are_apart(room, other))
   }
 }

@@ -34,20 +34,14 @@ fn Band.fill(edit self, area: Rectangle) {
 }
 
 fn Band.letter(edit self, label: Label) {
-  dot = label.size.dot
-  top = label.y - font.capital_height * dot / 2
-  if top >= @bottom or top + font.glyph_height * dot <= @top { return }
+  room = label.room()
+  if room.y >= @bottom or room.y + room.height <= @top { return }
 
+  dot = label.size.dot
+  top = -(font.capital_height * dot / 2)
   for index, character in label.text.bytes {
-    left = label.left() + index * dots_per_character * dot
     for (column, row) in font.glyph(character) {
-      @fill(Rectangle {
-        x: left + column * dot,
-        y: top + row * dot,
-        width: dot,
-        height: dot,
-        color: label.color,
-      })
+      @fill(label.part((index * dots_per_character + column) * dot, top + row * dot, dot, dot))
     }
   }
 }

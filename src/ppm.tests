@@ -49,6 +49,17 @@ test "a label is whole even where it crosses from one band to the next" {
   ]
 }
 
+test "a turned label reads upward" {
+  label = Label { x: 7, y: band_height + 6, text: "7", is_turned: true }
+  expect dots(Drawing { width: 20, height: 200, labels: [label] }, band_height - 4, 5) == [
+    "##........",
+    "#.#.......",
+    "#..#......",
+    "#...###...",
+    "#.........",
+  ]
+}
+
 test "no two characters of an amount look alike" {
   expect Set.of("0123456789,.".bytes.map(character => copy font.glyph(character))).size == 12
 }

@@ -29,7 +29,8 @@ fn rectangle(area: Rectangle) -> Html {
 fn text(label: Label) -> Html {
   baseline = label.y + 3 * label.size.dot
   size = font_dots * label.size.dot
-  """
+  level: Html = """
     <text x="{label.x}" y="{baseline}" font-size="{size}" text-anchor="{label.anchor.name}" fill="{label.color.hex()}">{label.text}</text>
     """
+  if label.is_turned { "<g transform='rotate(-90 {label.x} {label.y})'>{level}</g>" } else { level }
 }

@@ -24,3 +24,8 @@ test "writes the rectangles and then the labels, with their text escaped" {
     "</svg>",
   ]
 }
+
+test "a turned label turns about its own place" {
+  turned = text(Label { x: 8, y: 9, text: "1", is_turned: true }).xml()
+  expect turned.starts_with("<g transform='rotate(-90 8 9)'><text x=\"8\"")
+}
