@@ -120,10 +120,10 @@ fn add_blank_key(edit picture: Drawing, x: Int) -> Int {
   picture.rectangles.append([
     Rectangle { x, y: legend_top, width: side, height: side, color: gray },
     Rectangle {
-      x: x + 1,
-      y: legend_top + 1,
-      width: side - 2,
-      height: side - 2,
+      x: x + rule_thickness,
+      y: legend_top + rule_thickness,
+      width: side - 2 * rule_thickness,
+      height: side - 2 * rule_thickness,
       color: scale.white,
     },
   ])
