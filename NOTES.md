@@ -21,3 +21,18 @@
    per-policy amounts. Every policy is counted once, in the row of its writing month.
 5. A larger amount is never shaded lighter than a smaller one.
 6. A policy that can't be read stops the run. It's never left out of the reserve in silence.
+
+## Other rules that a user would notice
+- A writing month has no row if it has nothing unearned in any of the valuation months.
+- Amounts are read in cents, and shown in whole units with two decimals and no currency sign.
+- A negative premium, such as a refund, is refused. A premium of zero is accepted.
+- A policy has to expire by the end of 9999, and a file's premiums have to add up to at most
+  2^63 - 1 cents.
+- Column names and methods may be in any case, `rule-of-78` is accepted too, and spaces around a
+  value are ignored.
+- Two identical lines are two policies.
+- The color scale is linear from zero to the picture's own largest cell, so shades can't be compared
+  between pictures.
+- With up to 18 valuation months, each cell shows its amount. With more, the cells are plain squares.
+- The heatmap replaces any file of that name, apart from the file of policies. It's saved before the
+  table is printed, and if it can't be saved, nothing is printed.
