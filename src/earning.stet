@@ -86,9 +86,6 @@ pub proof fn unearned_never_rises(policy: Policy, earlier: YearMonth, later: Yea
 
   if policy.age(earlier) >= 0 and policy.age(later) < policy.term {
     share_never_rises(policy, earlier, later)
-    first = policy.unearned_share(earlier)
-    second = policy.unearned_share(later)
-    prove policy.premium * second.left <= policy.premium * first.left
   }
 }
 
@@ -96,6 +93,4 @@ proof fn share_never_rises(policy: Policy, earlier: YearMonth, later: YearMonth)
   require 0 <= policy.age(earlier) <= policy.age(later) < policy.term
   claim policy.unearned_share(later).whole == policy.unearned_share(earlier).whole
   claim policy.unearned_share(later).left <= policy.unearned_share(earlier).left
-
-  time.epoch_day_is_monotonic(later.last_day(), earlier.last_day())
 }
