@@ -27,12 +27,48 @@ fn Policy.expiry(self) -> Date {
 // This is 0 in the writing month, and negative before it.
 pub fn Policy.age(self, month: YearMonth) -> Int { @written.year_month().months_until(month) }
 
+// The unearned share in README.md's table, as (left, whole). It calls none of this module's code,
+// so that a slip there can't change both.
+spec fn stated_share(policy: Policy, month: YearMonth) -> (Int, Int) {
+  opaque
+  written = policy.written
+  n = policy.term
+  k = 12 * (month.year - written.year) + month.month - written.month
+  match policy.method {
+    :daily => {
+      first_covered = day_of_month(written.year, written.month, written.day)
+      months = 12 * written.year + written.month - 1 + n
+      last_covered = day_of_month(months / 12, months % 12 + 1, written.day) - 1
+      valued = day_of_month(month.year, month.month, 31)
+      (max(last_covered - valued, 0), last_covered - first_covered + 1)
+    }
+    :twenty_fourths => (max(2 * n - 2 * k - 1, 0), 2 * n)
+    :rule_of_78 => {
+      r = max(n - k - 1, 0)
+      (r * (r + 1), n * (n + 1))
+    }
+  }
+}
+
+// The number of that day in the calendar, or of the month's last day if it has no such day.
+spec fn day_of_month(year: Int, month: Int, day: Int) -> Int {
+  time.day_number(year, month, min(day, time.month_length(year, month)))
+}
+
 // The fraction of a premium that's unearned.
 data Share { left: Int, whole: Int }
 
 fn Policy.unearned_share(self, month: YearMonth) -> Share {
   require 0 <= @age(month) < @term
   claim 0 <= result.left < result.whole
+
+  // The rule of 78 is stated without halving its sums of digits.
+  claim stated_share(self, month)
+    == if @method is :rule_of_78 {
+      (2 * result.left, 2 * result.whole)
+    } else {
+      (result.left, result.whole)
+    }
 
   match @method {
     // The writing date and the valuation date are both earned days.
@@ -55,21 +91,25 @@ fn Policy.unearned_share(self, month: YearMonth) -> Share {
   }
 }
 
-fn sum_of_digits(months: Int) -> Int { months * (months + 1) / 2 }
+fn sum_of_digits(months: Int) -> Int {
+  claim 2 * result == months * (months + 1) by { cases months % 2 == 0 }
+
+  months * (months + 1) / 2
+}
 
 // Returns none before the writing month, when the policy isn't on the books yet.
 pub fn Policy.unearned(self, month: YearMonth) -> Cents? {
   claim never panics
-  claim (result is none) == (@age(month) < 0)
+  claim (result is none) == (month < @written.year_month())
   claim if result is some(amount) { 0 <= amount <= @premium }
 
   // Nothing is held once the term has run out.
-  claim if @age(month) >= @term { result == 0 }
+  claim if @written.year_month().months_until(month) >= @term { result == 0 }
 
-  // The amount is within half a cent of the exact share.
-  claim if result is some(amount) and @age(month) < @term {
-    share = @unearned_share(month)
-    -share.whole < 2 * (amount * share.whole - @premium * share.left) <= share.whole
+  // The amount is the stated share of the premium to the nearest cent, with halves going up.
+  claim if result is some(amount) {
+    (left, whole) = stated_share(self, month)
+    -whole < 2 * (amount * whole - @premium * left) <= whole
   }
 
   if @age(month) < 0 { return none }
