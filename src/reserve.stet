@@ -13,6 +13,11 @@ pub type Table {
   claim @reserves.size == @months.size
   claim every row in @rows { row.cells.size == @months.size }
 
+  // The rows are in order of writing month, and no month has two.
+  claim every i in 0..@rows.size {
+    every j in i + 1..@rows.size { @rows[i].written < @rows[j].written }
+  }
+
   // Each column's cells sum exactly to that month's booked reserve.
   claim every column in 0..@months.size {
     @rows.sum(row => row.amount(column)) == @reserves[column]
@@ -23,7 +28,11 @@ spec fn Row.amount(self, column: Int) -> Int {
 }
 
 // What a policy adds to a month's reserve.
-fn held(policy: Policy, month: YearMonth) -> Int { policy.unearned(month) else 0 }
+fn held(policy: Policy, month: YearMonth) -> Int {
+  claim if policy.unearned(month) is some(amount) { result == amount } else { result == 0 }
+
+  policy.unearned(month) else 0
+}
 
 fn reserve(policies: [Policy], month: YearMonth) -> Cents {
   claim result == policies.sum(policy => held(policy, month))
@@ -55,6 +64,7 @@ fn Row.holds_premium(self) -> Bool { @cells.any(cell => cell is some(amount) and
 // One row for each month in which a policy was written, in no particular order.
 fn cohort_rows(policies: [Policy], months: [YearMonth]) -> List<Row> {
   claim every row in result { is_row_of(row, policies, months) }
+  claim months_differ(result)
   claim every column in 0..months.size {
     result.sum(row => row.amount(column)) == policies.sum(policy => held(policy, months[column]))
   }
@@ -64,6 +74,7 @@ fn cohort_rows(policies: [Policy], months: [YearMonth]) -> List<Row> {
   var rows = List<Row>()
   for at, written in writing_months {
     invariant every row in rows { is_row_of(row, policies, months) }
+    invariant rows.size == at and every i in 0..at { rows[i].written == writing_months[i] }
     invariant every column in 0..months.size {
       rows.sum(row => row.amount(column))
         == held_by_cohorts(policies, writing_months[..at], months[column])
@@ -102,9 +113,20 @@ proof fn one_more_cohort(policies: [Policy], done: [YearMonth], next: YearMonth,
   }
 }
 
+spec fn months_differ(rows: [Row]) -> Bool {
+  every i in 0..rows.size {
+    every j in i + 1..rows.size { rows[i].written != rows[j].written }
+  }
+}
+
 // Puts the rows in order of writing month, and leaves out those with nothing unearned.
 fn rows_to_show(rows: [Row]) -> List<Row> {
-  claim every row in result { rows.has(row) }
+  proved require months_differ(rows)
+  claim every row in result { rows.has(row) and row.holds_premium() }
+  claim every i in 0..result.size {
+    every j in i + 1..result.size { result[i].written < result[j].written }
+  }
+
   claim every column: Int {
     result.sum(row => row.amount(column)) == rows.sum(row => row.amount(column))
   }
@@ -116,6 +138,11 @@ fn rows_to_show(rows: [Row]) -> List<Row> {
 pub fn tabulate(policies: [Policy], months: [YearMonth]) -> Table {
   claim result.months == months
   claim every row in result.rows { is_row_of(row, policies, months) }
+
+  // No row is all blanks and zeros.
+  claim every row in result.rows {
+    any column in 0..months.size { row.amount(column) > 0 }
+  }
 
   // The booked reserve is the sum of the per-policy amounts.
   claim every column in 0..months.size {
@@ -130,11 +157,13 @@ pub fn tabulate(policies: [Policy], months: [YearMonth]) -> Table {
   Table { months, rows, reserves }
 }
 
-// Each cell holds the policies of the row's own writing month, and no others.
+// A cell is blank just when it's before the row's writing month. Each of the rest holds the
+// policies of that writing month, and no others.
 spec fn is_row_of(row: Row, policies: [Policy], months: [YearMonth]) -> Bool {
   row.cells.size == months.size and every column in 0..months.size {
-    row.amount(column)
-      == written_in(policies, row.written).sum(policy => held(policy, months[column]))
+    (row.cells[column] is none) == (months[column] < row.written)
+      and row.amount(column)
+        == written_in(policies, row.written).sum(policy => held(policy, months[column]))
   }
 }
 
@@ -142,10 +171,33 @@ spec fn written_in(policies: [Policy], month: YearMonth) -> [Policy] {
   policies.filter(policy => policy.written.year_month() == month)
 }
 
+// The reserve for a month's business only ever unwinds.
+pub proof fn rows_never_rise(
+  policies: [Policy],
+  months: [YearMonth],
+  row: Row,
+  earlier: Int,
+  later: Int,
+) {
+  require is_row_of(row, policies, months)
+  require 0 <= earlier < months.size and 0 <= later < months.size
+  require row.written <= months[earlier] <= months[later]
+  claim row.amount(later) <= row.amount(earlier)
+
+  cohort = written_in(policies, row.written)
+  prove every policy in cohort { held(policy, months[later]) <= held(policy, months[earlier]) } by {
+    earning.unearned_never_rises(policy, months[earlier], months[later])
+  }
+
+  sum_le(cohort, policy => held(policy, months[later]), policy => held(policy, months[earlier]))
+}
+
 pub fn Table.largest_cell(self) -> Cents {
   claim every row in @rows {
     every cell in row.cells { (cell else 0) <= result }
   }
+
+  claim result == 0 or any row in @rows { row.cells.has(result) }
 
   var largest = 0
   for row in @rows {
