@@ -23,14 +23,42 @@ InvalidLine is Shown {
 
 // Fails at the first line that's wrong, since a reserve that leaves a policy out would mislead.
 pub fn parse(text: Str) -> List<Policy> {
+  spec rows = csv.table_of(csv.without_bom(text, true), ',')
+  spec names = (rows.first() else []).map(name => name.trim().lower_ascii())
+
+  // Each row after the header gives one policy, in order, and that's the policy which it spells.
+  claim if succeeds { result.size == rows.size - 1 }
+  claim if succeeds {
+    every at, policy in result { spells(names, rows[at + 1], policy) }
+  }
+
   var reader = csv.named_reader(text, ',')
   reader.rename_columns(name => name.trim().lower_ascii())
   if not columns.all(name => reader.names.has(name)) {
     fail InvalidLine { line: reader.line, problem: :missing_column }
   }
 
+  prove reader.names == names
+  prove csv.table_of(reader.remaining(), ',') == rows[1..]
+  read_policies(reader)
+}
+
+fn read_policies(take reader: csv.Reader) -> List<Policy> {
+  proved require reader.separator_byte() == ',' and not reader.is_exact()
+  spec rows = csv.table_of((old reader).remaining(), ',')
+  claim if succeeds { result.size == rows.size }
+  claim if succeeds {
+    every at, policy in result { spells((old reader).names, rows[at], policy) }
+  }
+
   var policies = List<Policy>(), total = 0
   while reader.next() {
+    invariant reader.separator_byte() == ',' and not reader.is_exact()
+    invariant reader.names == (old reader).names
+    invariant policies.size <= rows.size
+    invariant csv.table_of(reader.remaining(), ',') == rows[policies.size..]
+    invariant every at, policy in policies { spells(reader.names, rows[at], policy) }
+
     line = reader.line
     policy = parse_row(reader) catch problem { fail InvalidLine { line, problem } }
 
@@ -43,7 +71,22 @@ pub fn parse(text: Str) -> List<Policy> {
   policies
 }
 
+// True if a row with these cells, under these column names, describes the policy.
+spec fn spells(names: [[u8]], cells: [[u8]], policy: Policy) -> Bool {
+  time.parsed_date(value_under("written", names, cells)) == policy.written
+    and parsed_int(value_under("term_months", names, cells)) == policy.term
+    and parsed_int(value_under("premium_cents", names, cells)) == policy.premium
+    and value_under("method", names, cells).lower_ascii().replace("-", " ") == policy.method.label
+}
+
+spec fn value_under(column: [u8], names: [[u8]], cells: [[u8]]) -> [u8] {
+  at = names.find_where(name => name == column) else return []
+  if at < cells.size { cells[at].trim() } else { [] }
+}
+
 fn parse_row(row: csv.Reader) -> Policy {
+  claim if succeeds { spells(row.names, row.row, result) }
+
   written = Date.parse(cell(row, "written")) else fail Problem.bad_date
   months = cell(row, "term_months").to_int() else fail Problem.bad_term
   term = Term.of(months) else fail Problem.bad_term
@@ -55,6 +98,8 @@ fn parse_row(row: csv.Reader) -> Policy {
 }
 
 fn cell(row: csv.Reader, column: Str) -> Str {
+  claim result == value_under(column, row.names, row.row)
+
   (row.get(column) else panic("the header has every column")).trim()
 }
 

@@ -46,3 +46,28 @@ expect parse("{header}2026-01-01,12,1,000,daily") fails csv.ParseError {
 }
 
 expect parse("Written,{header}") fails csv.ParseError { kind: :duplicate_column, .. }
+
+test "two identical lines are two policies" {
+  line = "2026-01-15,12,100,daily\n"
+  other = "2026-01-15,12,101,daily\n"
+  expect parse("{header}{line}{line}{other}{line}").map(one => one.premium) == [100, 100, 101, 100]
+}
+
+// There are few of these, so that a generated file often repeats one.
+table Sample | row: Str                  | term: Term | premium: Cents | method: Method {
+  annual     | "2026-01-15,12,100,daily" | 12         | 100            | :daily
+  short      | "2026-01-15,6,100,daily"  | 6          | 100            | :daily
+  free       | "2026-01-15,12,0,daily"   | 12         | 0              | :daily
+  by_halves  | "2026-01-15,12,100,24ths" | 12         | 100            | :twenty_fourths
+}
+
+test "every line is read, in order, whatever comes before it" (
+  lines: List<Sample?>,
+  is_crlf: Bool,
+) {
+  ending = if is_crlf { "\r\n" } else { "\n" }
+  expect parse(header + lines.map(line => "{line?.row else ""}").join(ending))
+    == lines
+      .filter_map(line => line)
+      .map(one => policy("2026-01-15", one.term, one.premium, one.method))
+}
