@@ -18,6 +18,11 @@ pub fn fits_calendar(written: Date, term: Term) -> Bool {
   term <= (9999 - written.year) * 12 + 12 - written.month
 }
 
+// No cell or reserve is above the total of the premiums, so if that fits, none can overflow.
+pub spec fn total_fits(policies: [Policy]) -> Bool {
+  policies.sum(policy => policy.premium) <= Int.max_value()
+}
+
 // The first day without cover: the same day of the month as the writing date, or the month's last
 // day if it's too short for that.
 fn Policy.expiry(self) -> Date {

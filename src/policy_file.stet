@@ -32,6 +32,8 @@ pub fn parse(text: Str) -> List<Policy> {
     every at, policy in result { spells(names, rows[at + 1], policy) }
   }
 
+  claim if succeeds { earning.total_fits(result) }
+
   var reader = csv.named_reader(text, ',')
   reader.rename_columns(name => name.trim().lower_ascii())
   if not columns.all(name => reader.names.has(name)) {
@@ -51,18 +53,19 @@ fn read_policies(take reader: csv.Reader) -> List<Policy> {
     every at, policy in result { spells((old reader).names, rows[at], policy) }
   }
 
+  claim if succeeds { earning.total_fits(result) }
+
   var policies = List<Policy>(), total = 0
   while reader.next() {
     invariant reader.separator_byte() == ',' and not reader.is_exact()
     invariant reader.names == (old reader).names
+    invariant total == policies.sum(policy => policy.premium)
     invariant policies.size <= rows.size
     invariant csv.table_of(reader.remaining(), ',') == rows[policies.size..]
     invariant every at, policy in policies { spells(reader.names, rows[at], policy) }
 
     line = reader.line
     policy = parse_row(reader) catch problem { fail InvalidLine { line, problem } }
-
-    // No cell or reserve is above this total, so none of them can overflow.
     total = total.checked_add(policy.premium)
       else fail InvalidLine { line, problem: :total_too_high }
     policies.push(policy)

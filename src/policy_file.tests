@@ -71,3 +71,12 @@ test "every line is read, in order, whatever comes before it" (
       .filter_map(line => line)
       .map(one => policy("2026-01-15", one.term, one.premium, one.method))
 }
+
+test "the premiums may add up to exactly 2^63 - 1 cents, and no more" {
+  full = "{header}2026-01-15,12,{Int.max_value() - 1},daily\n2026-02-15,12,1,daily\n"
+  expect parse(full).map(one => one.premium) == [Int.max_value() - 1, 1]
+  expect parse("{full}2026-03-15,12,1,daily") fails InvalidLine {
+    line: 4,
+    problem: :total_too_high,
+  }
+}

@@ -1,6 +1,6 @@
 // The reserve table: unearned premium by writing month and valuation month.
 import time { YearMonth }
-import ./earning { Cents, Policy }
+import ./earning { Cents, Policy, total_fits }
 
 // A row has a cell for each valuation month, which is none before the row's own month.
 pub data Row { written: YearMonth, cells: List<Cents?> }
@@ -35,12 +35,23 @@ fn held(policy: Policy, month: YearMonth) -> Int {
 }
 
 fn reserve(policies: [Policy], month: YearMonth) -> Cents {
+  proved require total_fits(policies)
+  claim never panics
   claim result == policies.sum(policy => held(policy, month))
+
+  prove every count in 0..=policies.size {
+    0 <= policies[..count].sum(policy => held(policy, month)) <= Int.max_value()
+  } by {
+    sum_le(policies[..count], policy => held(policy, month), policy => policy.premium)
+    sum_join(policies[..count], policies[count..], policy => policy.premium)
+  }
 
   policies.sum(policy => held(policy, month))
 }
 
 fn cohort_row(written: YearMonth, cohort: [Policy], months: [YearMonth]) -> Row {
+  proved require total_fits(cohort)
+  claim never panics
   claim result.written == written and result.cells.size == months.size
   claim every column in 0..months.size {
     if written.months_until(months[column]) < 0 {
@@ -63,6 +74,8 @@ fn Row.holds_premium(self) -> Bool { @cells.any(cell => cell is some(amount) and
 
 // One row for each month in which a policy was written, in no particular order.
 fn cohort_rows(policies: [Policy], months: [YearMonth]) -> List<Row> {
+  proved require total_fits(policies)
+  claim never panics
   claim every row in result { is_row_of(row, policies, months) }
   claim months_differ(result)
   claim every column in 0..months.size {
@@ -134,8 +147,9 @@ fn rows_to_show(rows: [Row]) -> List<Row> {
   rows.filter(row => row.holds_premium()).sorted_by(row => row.written)
 }
 
-// The premiums must add up to no more than an Int holds, which `policy_file.parse` sees to.
 pub fn tabulate(policies: [Policy], months: [YearMonth]) -> Table {
+  proved require total_fits(policies)
+  claim never panics
   claim result.months == months
   claim every row in result.rows { is_row_of(row, policies, months) }
 
