@@ -31,6 +31,9 @@
 - Column names and methods may be in any case, `rule-of-78` is accepted too, and spaces around a
   value are ignored.
 - Two identical lines are two policies.
+- A quoted value may run over several lines. But it's refused if a date and a method both stand in
+  it between commas or line breaks, since two stray quotes would otherwise swallow a policy.
+- A file is refused if two columns have the same name, even ones that would be ignored.
 - The color scale is linear from zero to the picture's own largest cell, so shades can't be compared
   between pictures.
 - With up to 18 valuation months, each cell shows its amount. With more, the cells are plain squares.

@@ -5,14 +5,15 @@ import ./earning { Cents, Method, Policy, Term }
 
 const columns: List<Text> = ["written", "term_months", "premium_cents", "method"]
 
-pub table Problem | message: LogLine {
-  missing_column  | "the header needs the columns written, term_months, premium_cents and method"
-  bad_date        | "written must be a date, such as 2026-01-15"
-  bad_term        | "term_months must be a whole number, 1 or more"
-  late_expiry     | "the policy runs past the year 9999"
-  bad_premium     | "premium_cents must be a whole number of cents, from 0 to 2^63 - 1"
-  bad_method      | "method must be daily, 24ths or rule of 78"
-  total_too_high  | "the premiums add up to more than 2^63 - 1 cents"
+pub table Problem  | message: LogLine {
+  missing_column   | "the header needs the columns written, term_months, premium_cents and method"
+  bad_date         | "written must be a date, such as 2026-01-15"
+  bad_term         | "term_months must be a whole number, 1 or more"
+  late_expiry      | "the policy runs past the year 9999"
+  bad_premium      | "premium_cents must be a whole number of cents, from 0 to 2^63 - 1"
+  bad_method       | "method must be daily, 24ths or rule of 78"
+  policy_in_quotes | "a quote runs on over another policy's line"
+  total_too_high   | "the premiums add up to more than 2^63 - 1 cents"
 }
 
 pub data InvalidLine { line: Int, problem: Problem }
@@ -36,6 +37,10 @@ pub fn parse(text: Str) -> List<Policy> {
 
   var reader = csv.named_reader(text, ',')
   reader.rename_columns(name => name.trim().lower_ascii())
+  if reader.names.any(name => hides_policy(name)) {
+    fail InvalidLine { line: reader.line, problem: :policy_in_quotes }
+  }
+
   if not columns.all(name => reader.names.has(name)) {
     fail InvalidLine { line: reader.line, problem: :missing_column }
   }
@@ -90,6 +95,7 @@ spec fn value_under(column: [u8], names: [[u8]], cells: [[u8]]) -> [u8] {
 fn parse_row(row: csv.Reader) -> Policy {
   claim if succeeds { spells(row.names, row.row, result) }
 
+  if row.row.any(value => hides_policy(value)) { fail Problem.policy_in_quotes }
   written = Date.parse(cell(row, "written")) else fail Problem.bad_date
   months = cell(row, "term_months").to_int() else fail Problem.bad_term
   term = Term.of(months) else fail Problem.bad_term
@@ -98,6 +104,16 @@ fn parse_row(row: csv.Reader) -> Policy {
   premium = Cents.of(cents) else fail Problem.bad_premium
   method = parse_method(cell(row, "method")) else fail Problem.bad_method
   Policy { written, term, premium, method }
+}
+
+const separators = ascii_set(",\n")
+
+// CSV reads all that's between two stray quotes, such as ditto marks, as one cell. If they're on
+// different policies' lines, that cell has a line break, a writing date and a method.
+fn hides_policy(value: Str) -> Bool {
+  value.has('\n')
+    and value.split_in(separators).any(part => Date.parse(part.trim()) is not none)
+    and value.split_in(separators).any(part => parse_method(part.trim()) is not none)
 }
 
 fn cell(row: csv.Reader, column: Str) -> Str {

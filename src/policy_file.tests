@@ -80,3 +80,30 @@ test "the premiums may add up to exactly 2^63 - 1 cents, and no more" {
     problem: :total_too_high,
   }
 }
+
+test "a policy can't vanish between two stray quotes, such as ditto marks" {
+  expect parse("""
+    written,term_months,premium_cents,method,insured
+    2026-01-15,12,100,daily,Ames
+    2026-01-16,12,200,daily,"
+    2026-01-17,12,300,24ths,"
+    """) fails InvalidLine { line: 3, problem: :policy_in_quotes }
+
+  // The quotes may hold the end of one line and the start of the next.
+  expect parse("""
+    written,term_months,insured,premium_cents,method
+    2026-01-16,12,",200, Rule-of-78\r
+    2026-01-17,12,",300,daily
+    """) fails InvalidLine { line: 2, problem: :policy_in_quotes }
+
+  expect parse("""
+    written,term_months,premium_cents,method,"insured
+    2026-01-15,12,100,daily,Ames"
+    """) fails InvalidLine { line: 1, problem: :policy_in_quotes }
+}
+
+test "a quoted address or note may have several lines, or a date and a method" {
+  note = each("12 High St,\nLeeds", "renewed,\n2025-01-15", "2025-01-15, daily")
+  expect parse("note,{header}\"{note}\",2026-01-15,12,100,daily\n")
+    == [policy("2026-01-15", 12, 100, :daily)]
+}
