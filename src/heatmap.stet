@@ -68,7 +68,29 @@ fn grid_for(reserves: Table) -> Grid {
   }
 }
 
+// True if these are the slices of a bar on which amounts run evenly from zero at the left to
+// `largest` at the right, each to the nearest cent.
+spec fn is_legend_bar(bar: [Rectangle], largest: Cents) -> Bool {
+  bar.size == legend_slices and every slice, area in bar {
+    amount = (2 * largest * slice + legend_slices - 1) / (2 * (legend_slices - 1))
+    has_shade(area, amount, largest)
+      and area.x == margin + slice * area.width
+      and area.width == bar[0].width
+      and area.width > 0
+      and area.y == legend_top
+      and area.height == legend_height
+  }
+}
+
+spec fn has_shade(area: Rectangle, amount: Int, largest: Cents) -> Bool {
+  0 <= amount <= largest and area.color == scale.shade(amount, largest)
+}
+
 pub fn draw(reserves: Table) -> Drawing {
+  // The legend's bar is on the table's scale.
+  claim result.rectangles.size >= legend_slices
+    and is_legend_bar(result.rectangles[..legend_slices], reserves.largest_cell())
+
   grid = grid_for(reserves)
   largest = reserves.largest_cell()
   var picture = Drawing { width: 0, height: 0 }
@@ -82,20 +104,34 @@ pub fn draw(reserves: Table) -> Drawing {
   picture
 }
 
-// Returns the x at which the legend ends.
-fn add_legend(edit picture: Drawing, largest: Cents) -> Int {
-  // There has to be room for three amounts under the bar, one of them centered.
-  slice_width = max(4, (3 * text_width(money(largest)) + 4 * padding).ceil_div(legend_slices))
-  for slice in 0..legend_slices {
+fn legend_bar(largest: Cents, slice_width: Int) -> List<Rectangle> {
+  require slice_width > 0
+  claim is_legend_bar(result, largest) and result[0].width == slice_width
+
+  // Going right, the bar never gets lighter.
+  claim every left in result {
+    every right in result {
+      if left.x <= right.x { right.color.is_no_lighter_than(left.color) }
+    }
+  }
+
+  List.filled_by(legend_slices, slice => {
     amount = largest.mul_div(slice, legend_slices - 1, :half_up) else panic("it's a share")
-    picture.rectangles.push(Rectangle {
+    Rectangle {
       x: margin + slice * slice_width,
       y: legend_top,
       width: slice_width,
       height: legend_height,
       color: scale.shade(amount, largest),
-    })
-  }
+    }
+  })
+}
+
+// Returns the x at which the legend ends.
+fn add_legend(edit picture: Drawing, largest: Cents) -> Int {
+  // There has to be room for three amounts under the bar, one of them centered.
+  slice_width = max(4, (3 * text_width(money(largest)) + 4 * padding).ceil_div(legend_slices))
+  picture.rectangles.append(legend_bar(largest, slice_width))
 
   bar_right = margin + legend_slices * slice_width
   y = legend_top + legend_height + line_height / 2

@@ -56,6 +56,21 @@ test "the legend runs from zero to the largest cell" {
   expect color_at(picture, ticks[2].x - 1, legend_top) == scale.shade(1, 1)
 }
 
+test "the legend's bar darkens steadily from left to right" {
+  picture = draw(sample_table())
+  ticks = picture.labels.filter(label => label.y == label_of(picture, "1,324.00").y)
+  (left, right) = (ticks[0].x, ticks[2].x)
+  for x in left + 1..right {
+    color = color_at(picture, x, legend_top)
+    expect color.is_no_lighter_than(color_at(picture, x - 1, legend_top))
+
+    // A place on the bar stands for its own share of the largest cell, to within one percent.
+    percent = 100 * (x - left) / (right - left)
+    expect color.is_no_lighter_than(scale.shade(max(percent - 1, 0), 100))
+    expect scale.shade(min(percent + 2, 100), 100).is_no_lighter_than(color)
+  }
+}
+
 test "a long range has plain cells, with each column's month and reserve turned" {
   policies = [policy("2026-01-15", 24, 4_800, :twenty_fourths)]
   picture = draw(reserve.tabulate(policies, month("2026-01").through(month("2027-07"))))

@@ -56,6 +56,7 @@ fn step_of(amount: Cents, largest: Cents) -> Step {
 // The scale is linear, and `largest` is the amount at its dark end.
 pub fn shade(amount: Cents, largest: Cents) -> Color {
   require amount <= largest
+  claim never panics
 
   ramp[step_of(amount, largest)]
 }

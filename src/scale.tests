@@ -19,3 +19,11 @@ test "text has a contrast of 4.5 or more on every shade" {
     expect max(paper, ink) / min(paper, ink) >= 4.5
   }
 }
+
+// The claims about lightness all rest on this comparison.
+test "a color is lighter if it has more of any one channel" {
+  base = Color { red: 10, green: 20, blue: 30 }
+  lighter = each(Color { ..base, red: 11 }, Color { ..base, green: 21 }, Color { ..base, blue: 31 })
+  expect base.is_no_lighter_than(base) and base.is_no_lighter_than(lighter)
+  expect not lighter.is_no_lighter_than(base)
+}
