@@ -1,8 +1,10 @@
 // Lays out the reserve table as a heatmap.
+part heatmap_terms
+
 import ./drawing { Drawing, Label, Rectangle, text_width }
 import ./earning { Cents }
 import ./report { money }
-import ./reserve { Table }
+import ./reserve { Row, Table }
 import ./scale { Color }
 
 const title = "Unearned premium reserve"
@@ -30,6 +32,7 @@ const captions_top = legend_top + legend_height + 2 * line_height
 const grid_left = margin + text_width("Written") + 2 * padding
 
 data Grid { top: Int, cell_width: Int, cell_height: Int, totals_height: Int, is_compact: Bool }
+  where top >= captions_top and cell_width > cell_gap and cell_height > cell_gap
 
 fn Grid.x(self, column: Int) -> Int { grid_left + column * @cell_width }
 fn Grid.y(self, row: Int) -> Int { @top + row * @cell_height }
@@ -68,28 +71,20 @@ fn grid_for(reserves: Table) -> Grid {
   }
 }
 
-// True if these are the slices of a bar on which amounts run evenly from zero at the left to
-// `largest` at the right, each to the nearest cent.
-spec fn is_legend_bar(bar: [Rectangle], largest: Cents) -> Bool {
-  bar.size == legend_slices and every slice, area in bar {
-    amount = (2 * largest * slice + legend_slices - 1) / (2 * (legend_slices - 1))
-    has_shade(area, amount, largest)
-      and area.x == margin + slice * area.width
-      and area.width == bar[0].width
-      and area.width > 0
-      and area.y == legend_top
-      and area.height == legend_height
-  }
-}
-
-spec fn has_shade(area: Rectangle, amount: Int, largest: Cents) -> Bool {
-  0 <= amount <= largest and area.color == scale.shade(amount, largest)
-}
-
 pub fn draw(reserves: Table) -> Drawing {
-  // The legend's bar is on the table's scale.
+  // Each cell is in the shade of its own amount, and a blank one is left white.
+  claim fills_cells(result.rectangles, reserves.rows, grid_for(reserves))
+  claim every area in result.rectangles {
+    respects_cells(area, reserves.rows, grid_for(reserves), reserves.largest_cell())
+  }
+
+  // The legend's bar is on the same scale, and nothing is painted over it.
   claim result.rectangles.size >= legend_slices
     and is_legend_bar(result.rectangles[..legend_slices], reserves.largest_cell())
+  claim every area in result.rectangles[legend_slices..] {
+    area.y >= legend_top + legend_height
+      or area.x >= margin + legend_slices * result.rectangles[0].width
+  }
 
   grid = grid_for(reserves)
   largest = reserves.largest_cell()
@@ -192,8 +187,32 @@ fn add_headings(edit picture: Drawing, reserves: Table, grid: Grid) {
 }
 
 fn add_cells(edit picture: Drawing, reserves: Table, grid: Grid, largest: Cents) {
+  spec earlier = (old picture).rectangles
+  claim earlier.is_prefix_of(picture.rectangles)
+  claim fills_cells(picture.rectangles, reserves.rows, grid)
+  claim every area in picture.rectangles[earlier.size..] {
+    area.y >= grid.top and respects_cells(area, reserves.rows, grid, largest)
+  }
+
   for index, row in reserves.rows {
+    invariant earlier.is_prefix_of(picture.rectangles)
+    invariant fills_cells(picture.rectangles, reserves.rows[..index], grid)
+    invariant every area in picture.rectangles[earlier.size..] {
+      area.y >= grid.top and respects_cells(area, reserves.rows, grid, largest)
+    }
+
     for column, cell in row.cells {
+      invariant earlier.is_prefix_of(picture.rectangles)
+      invariant fills_cells(picture.rectangles, reserves.rows[..index], grid)
+      invariant every done in 0..column {
+        row.cells[done] is none
+          or any area in picture.rectangles { grid.is_cell(area, index, done) }
+      }
+
+      invariant every area in picture.rectangles[earlier.size..] {
+        area.y >= grid.top and respects_cells(area, reserves.rows, grid, largest)
+      }
+
       amount = cell else continue
       color = scale.shade(amount, largest)
       picture.rectangles.push(Rectangle {
