@@ -32,7 +32,8 @@ const captions_top = legend_top + legend_height + 2 * line_height
 const grid_left = margin + text_width("Written") + 2 * padding
 
 data Grid { top: Int, cell_width: Int, cell_height: Int, totals_height: Int, is_compact: Bool }
-  where top >= captions_top and cell_width > cell_gap and cell_height > cell_gap
+  where top >= captions_top + 2 * line_height
+    and min(cell_width, cell_height) >= if is_compact { compact_cell_side } else { line_height }
 
 fn Grid.x(self, column: Int) -> Int { grid_left + column * @cell_width }
 fn Grid.y(self, row: Int) -> Int { @top + row * @cell_height }
@@ -72,28 +73,44 @@ fn grid_for(reserves: Table) -> Grid {
 }
 
 pub fn draw(reserves: Table) -> Drawing {
+  spec layout = grid_for(reserves)
+  spec darkest = reserves.largest_cell()
+
   // Each cell is in the shade of its own amount, and a blank one is left white.
-  claim fills_cells(result.rectangles, reserves.rows, grid_for(reserves))
-  claim every area in result.rectangles {
-    respects_cells(area, reserves.rows, grid_for(reserves), reserves.largest_cell())
-  }
+  claim fills_cells(result.rectangles, reserves.rows, layout)
+  claim every area in result.rectangles { respects_cells(area, reserves.rows, layout, darkest) }
 
   // The legend's bar is on the same scale, and nothing is painted over it.
-  claim result.rectangles.size >= legend_slices
-    and is_legend_bar(result.rectangles[..legend_slices], reserves.largest_cell())
-  claim every area in result.rectangles[legend_slices..] {
-    area.y >= legend_top + legend_height
-      or area.x >= margin + legend_slices * result.rectangles[0].width
-  }
+  claim starts_with_legend(result.rectangles, darkest)
+
+  // The legend, the rows, the columns and the cells are labeled with their own figures.
+  claim has_ticks(result.labels, legend_slices * result.rectangles[0].width, darkest)
+  claim has_headings(result.labels, reserves, layout)
+  claim has_totals(result.labels, reserves, layout)
+  claim reserves.months.size > most_wide_columns or has_amounts(result.labels, reserves, layout)
 
   grid = grid_for(reserves)
   largest = reserves.largest_cell()
   var picture = Drawing { width: 0, height: 0 }
   picture.labels.push(Label { x: margin, y: margin + padding, text: title, size: :large })
   legend_right = add_legend(edit picture, largest)
+  spec with_legend = picture.labels
   add_headings(edit picture, reserves, grid)
+  spec with_headings = picture.labels
+  prove every area in picture.rectangles { respects_cells(area, reserves.rows, grid, largest) }
   add_cells(edit picture, reserves, grid, largest)
+  prove every area in picture.rectangles { respects_cells(area, reserves.rows, grid, largest) }
+  prove starts_with_legend(picture.rectangles, largest)
+  spec with_cells = picture.labels
   totals_bottom = add_totals(edit picture, reserves, grid)
+  proof later_labels_keep_ticks(
+    with_legend,
+    picture.labels,
+    legend_slices * picture.rectangles[0].width,
+    largest,
+  )
+  proof later_labels_keep(with_headings, picture.labels, reserves, grid)
+  proof later_labels_keep(with_cells, picture.labels, reserves, grid)
   picture.width = max(legend_right, grid.x(reserves.months.size)) + margin
   picture.height = totals_bottom + margin
   picture
@@ -124,6 +141,11 @@ fn legend_bar(largest: Cents, slice_width: Int) -> List<Rectangle> {
 
 // Returns the x at which the legend ends.
 fn add_legend(edit picture: Drawing, largest: Cents) -> Int {
+  proved require picture.rectangles.is_empty()
+  claim starts_with_legend(picture.rectangles, largest)
+  claim has_ticks(picture.labels, legend_slices * picture.rectangles[0].width, largest)
+  claim every area in picture.rectangles { area.y + area.height <= captions_top }
+
   // There has to be room for three amounts under the bar, one of them centered.
   slice_width = max(4, (3 * text_width(money(largest)) + 4 * padding).ceil_div(legend_slices))
   picture.rectangles.append(legend_bar(largest, slice_width))
@@ -171,6 +193,10 @@ fn add_blank_key(edit picture: Drawing, x: Int) -> Int {
 }
 
 fn add_headings(edit picture: Drawing, reserves: Table, grid: Grid) {
+  claim (old picture).labels.is_prefix_of(picture.labels)
+  claim has_headings(picture.labels, reserves, grid)
+  claim picture.rectangles == (old picture).rectangles
+
   picture.labels.append([
     Label { x: grid_left, y: captions_top + line_height / 2, text: across_caption, color: gray },
     Label { x: margin, y: grid.top - line_height / 2, text: "Written", color: gray },
@@ -188,6 +214,8 @@ fn add_headings(edit picture: Drawing, reserves: Table, grid: Grid) {
 
 fn add_cells(edit picture: Drawing, reserves: Table, grid: Grid, largest: Cents) {
   spec earlier = (old picture).rectangles
+  claim (old picture).labels.is_prefix_of(picture.labels)
+  claim grid.is_compact or has_amounts(picture.labels, reserves, grid)
   claim earlier.is_prefix_of(picture.rectangles)
   claim fills_cells(picture.rectangles, reserves.rows, grid)
   claim every area in picture.rectangles[earlier.size..] {
@@ -232,6 +260,12 @@ fn add_cells(edit picture: Drawing, reserves: Table, grid: Grid, largest: Cents)
 
 // Returns the y at which the totals end.
 fn add_totals(edit picture: Drawing, reserves: Table, grid: Grid) -> Int {
+  claim (old picture).labels.is_prefix_of(picture.labels)
+  claim has_totals(picture.labels, reserves, grid)
+  claim picture.rectangles.last() is some(rule)
+    and picture.rectangles == (old picture).rectangles + [rule]
+    and rule.y >= grid.top + reserves.rows.size * grid.cell_height
+
   rule_top = grid.y(reserves.rows.size) + cell_gap
   picture.rectangles.push(Rectangle {
     x: margin,
