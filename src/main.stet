@@ -37,6 +37,28 @@ fn save_heatmap(reserves: Table, format: Format, path: Path) {
 }
 
 fn main() -> u8 {
+  // The table is made from all the policies in the named file, for the months that were asked for.
+  claim before reserve.tabulate(policies, months) {
+    any cli.read<Options>(_, _, _, _, _) returned options {
+      months == options.first.through(options.last) and any io.read_text(path, _) returned text {
+        path == options.policies.path()
+          and any policy_file.parse(given) returned parsed { given == text and parsed == policies }
+      }
+    }
+  }
+
+  // Nothing is saved or printed until there's a table, and both outputs show that one.
+  claim before heatmap.draw(shown) {
+    last reserve.tabulate returned made and identical(made, shown)
+  }
+
+  claim before report.render(shown) {
+    last reserve.tabulate returned made and identical(made, shown)
+  }
+
+  claim before io.save_with { heatmap.draw returned _ }
+  claim before io.write_stdout(bytes) { last report.render returned text and bytes == text.bytes }
+
   options = cli.read<Options>("unearned") catch e { return cli.report(e) }
   format = format_of(options.out.text()) else return usage_error("--out must end in .svg or .ppm")
   input = options.policies.path()

@@ -70,6 +70,17 @@ test "a file that can't be read gives no table and no heatmap" with scenarios {
   })
 }
 
+test "a wrong policy leaves the last heatmap as it was" with scenarios {
+  with_book(() => {
+    write_file("map.svg", "last month's")
+    write_file("bad.csv", "{book}\n2026-01-01,12,-100,daily")
+    expect run_command("bad.csv {quarter}") == failure(
+      "bad.csv: line 6: premium_cents must be a whole number of cents, from 0 to 2^63 - 1"
+    )
+    expect read_file("map.svg") == "last month's"
+  })
+}
+
 test "a wrong range is refused" with scenarios {
   with_book(() => {
     expect_usage_error("book.csv --from 2026-03 --to 2026-01 -o map.svg", "--from is after --to")
