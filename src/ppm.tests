@@ -63,3 +63,75 @@ test "a turned label reads upward" {
 test "no two characters of an amount look alike" {
   expect Set.of("0123456789,.".bytes.map(character => copy font.glyph(character))).size == 12
 }
+
+// Shows a line of text as the PPM has it, with a space for each dot that isn't inked.
+fn lettered(text: Str) -> Text {
+  picture = Drawing {
+    width: drawing.text_width(text),
+    height: 18,
+    labels: [Label { x: 0, y: 7, text }],
+  }
+
+  dots(picture, 0, 9).map(line => "{line.replace(".", " ").trim_end()}").join("\n").trim_end()
+}
+
+// Read these by eye if the font changes, since nothing else can say that a 6 looks like a 6.
+test "each digit and mark is drawn as itself" {
+  expect lettered("0123456789,.-") == """
+     ###    #    ###   ###     #  #####   ##  #####  ###   ###
+    #   #  ##   #   # #   #   ##  #      #        # #   # #   #
+    #   #   #       #     #  # #  ####  #        #  #   # #   #
+    #   #   #      #    ##  #  #      # ####    #    ###   ####              ###
+    #   #   #     #       # #####     # #   #  #    #   #     #
+    #   #   #    #    #   #    #  #   # #   #  #    #   #    #   ##    ##
+     ###   ###  #####  ###     #   ###   ###   #     ###   ##    ##    ##
+                                                                  #
+                                                                 #
+    """
+}
+
+test "each letter of the captions is drawn as itself" {
+  expect lettered("Unearned premium") == """
+    #   #                                         #                                 #
+    #   #                                         #
+    #   # ####   ###   ###  # ##  ####   ###   ####       ####  # ##   ###  ## #   ##   #   # ## #
+    #   # #   # #   #     # ##  # #   # #   # #   #       #   # ##  # #   # # # #   #   #   # # # #
+    #   # #   # #####  #### #     #   # ##### #   #       #   # #     ##### # # #   #   #   # # # #
+    #   # #   # #     #   # #     #   # #     #   #       #   # #     #     # # #   #   #   # # # #
+     ###  #   #  ###   #### #     #   #  ###   ####       ####  #      ###  # # #  ###   #### # # #
+                                                          #
+                                                          #
+    """
+
+  expect lettered("Valuation month") == """
+    #   #        ##                #      #                                        #    #
+    #   #         #                #                                               #    #
+    #   #  ###    #   #   #  ###  ####   ##    ###  ####        ## #   ###  ####  ####  ####
+    #   #     #   #   #   #     #  #      #   #   # #   #       # # # #   # #   #  #    #   #
+     # #   ####   #   #   #  ####  #      #   #   # #   #       # # # #   # #   #  #    #   #
+     # #  #   #   #   #   # #   #  #  #   #   #   # #   #       # # # #   # #   #  #  # #   #
+      #    ####  ###   ####  ####   ##   ###   ###  #   #       # # #  ###  #   #   ##  #   #
+    """
+
+  expect lettered("Not yet written") == """
+    #   #        #                       #                        #    #     #
+    ##  #        #                       #                             #     #
+    ##  #  ###  ####        #   #  ###  ####        #   # # ##   ##   ####  ####   ###  ####
+    # # # #   #  #          #   # #   #  #          #   # ##  #   #    #     #    #   # #   #
+    #  ## #   #  #          #   # #####  #          # # # #       #    #     #    ##### #   #
+    #  ## #   #  #  #       #   # #      #  #       # # # #       #    #  #  #  # #     #   #
+    #   #  ###    ##         ####  ###    ##         # #  #      ###    ##    ##   ###  #   #
+                                #
+                             ###
+    """
+
+  expect lettered("Written Reserve") == """
+    #   #         #    #     #                      ####
+    #   #              #     #                      #   #
+    #   # # ##   ##   ####  ####   ###  ####        #   #  ###   ####  ###  # ##  #   #  ###
+    # # # ##  #   #    #     #    #   # #   #       ####  #   # #     #   # ##  # #   # #   #
+    # # # #       #    #     #    ##### #   #       # #   #####  ###  ##### #     #   # #####
+    ## ## #       #    #  #  #  # #     #   #       #  #  #         # #     #      # #  #
+    #   # #      ###    ##    ##   ###  #   #       #   #  ###  ####   ###  #       #    ###
+    """
+}
