@@ -35,6 +35,12 @@ test "a cell is across from its writing month and under its valuation month, in 
   }
 }
 
+test "an amount is white on a dark cell and black on a pale one" {
+  picture = draw(sample_table())
+  expect label_of(picture, "2,648.00").color == scale.white
+  expect label_of(picture, "25.00").color == scale.black
+}
+
 test "each column ends in its reserve" {
   picture = draw(sample_table())
   under = label_of(picture, "2026-02").x

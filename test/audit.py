@@ -3,11 +3,30 @@
 import calendar
 import os
 import random
+import re
 import subprocess
+from collections import Counter, namedtuple
 from datetime import date
+from itertools import product
 from xml.etree import ElementTree
 
 SVG = "{http://www.w3.org/2000/svg}"
+Box = namedtuple("Box", "x y width height color")
+Label = namedtuple("Label", "x y text anchor dot is_turned color")
+
+# How the characters of amounts and months have to look in a PPM.
+FIGURES = "0123456789,.-"
+FIGURE_ROWS = [
+    ".###. ..#.. .###. .###. ...#. ##### ..##. ##### .###. .###. ..... ..... .....",
+    "#...# .##.. #...# #...# ..##. #.... .#... ....# #...# #...# ..... ..... .....",
+    "#...# ..#.. ....# ....# .#.#. ####. #.... ...#. #...# #...# ..... ..... .....",
+    "#...# ..#.. ...#. ..##. #..#. ....# ####. ..#.. .###. .#### ..... ..... .###.",
+    "#...# ..#.. ..#.. ....# ##### ....# #...# .#... #...# ....# ..... ..... .....",
+    "#...# ..#.. .#... #...# ...#. #...# #...# .#... #...# ...#. .##.. .##.. .....",
+    ".###. .###. ##### .###. ...#. .###. .###. .#... .###. .##.. .##.. .##.. .....",
+    "..... ..... ..... ..... ..... ..... ..... ..... ..... ..... ..#.. ..... .....",
+    "..... ..... ..... ..... ..... ..... ..... ..... ..... ..... .#... ..... .....",
+]
 
 
 def month_number(text):
@@ -46,7 +65,11 @@ def random_book(count, first_year, years):
 
 
 def cents(text):
-    return None if text == "-" else int(text.replace(",", "").replace(".", ""))
+    if text == "-":
+        return None
+    amount = int(text.replace(",", "").replace(".", ""))
+    assert text == f"{amount // 100:,}.{amount % 100:02}"
+    return amount
 
 
 def run(policies, first, last, out):
@@ -60,6 +83,7 @@ def run(policies, first, last, out):
     months = [month_number(text) for text in header[1:]]
     assert months == list(range(month_number(first), month_number(last) + 1))
     rows = {month_number(line[0]): [cents(text) for text in line[1:]] for line in body}
+    assert len(rows) == len(body)
     totals = [cents(text) for text in footer[1:]]
     assert totals == [sum(row[at] or 0 for row in rows.values()) for at in range(len(months))]
     return months, rows, totals
@@ -76,30 +100,131 @@ def audit_amounts(policies, months, rows):
     assert list(rows.items()) == sorted(item for item in expected.items() if any(item[1]))
 
 
-def audit_pictures(rows, totals):
+def read_svg():
+    """Returns the picture's size, its rectangles in the order they're painted, and its labels."""
     svg = ElementTree.parse("map.svg").getroot()
-    texts = [text.text for text in svg.iter(SVG + "text")]
-    assert [cents(text) for text in texts[texts.index("Reserve") + 1 :]] == totals
+    left, top, width, height = map(int, svg.get("viewBox").split())
+    assert (left, top) == (0, 0)
+    boxes = [
+        Box(*(int(rect.get(name)) for name in ("x", "y", "width", "height")), fill_of(rect))
+        for rect in svg.findall(f"{SVG}g/{SVG}rect")
+    ]
 
-    with open("map.ppm", "rb") as ppm:
-        magic, size, depth, pixels = ppm.read().split(b"\n", 3)
-    width, height = map(int, size.split())
-    assert (magic, depth, len(pixels)) == (b"P6", b"255", width * height * 3)
-    assert svg.get("viewBox") == f"0 0 {width} {height}"
+    labels = []
+    for element in svg:
+        text = element if element.tag == SVG + "text" else element.find(SVG + "text")
+        if text is not None:
+            dot = int(text.get("font-size")) // 9
+            x, y = int(text.get("x")), int(text.get("y")) - 3 * dot
+            is_turned = text is not element
+            assert not is_turned or element.get("transform") == f"rotate(-90 {x} {y})"
+            anchor = text.get("text-anchor")
+            labels.append(Label(x, y, text.text, anchor, dot, is_turned, fill_of(text)))
+    return (width, height), boxes, labels
 
-    # The cells are the last rectangles before the rule above the totals.
-    amounts = [cell for row in rows.values() for cell in row if cell is not None]
-    cells = list(svg.iter(SVG + "rect"))[-len(amounts) - 1 : -1]
+
+def fill_of(element):
+    return bytes.fromhex(element.get("fill")[1:])
+
+
+def is_no_lighter(color, other):
+    return all(mine <= theirs for mine, theirs in zip(color, other))
+
+
+def audit_legend(boxes, labels, largest):
+    """Returns the bar's colors from left to right, having checked their order and its ticks."""
+    bar = [boxes[0]]
+    for box in boxes[1:]:
+        if box[:4] == (bar[-1].x + bar[0].width, *bar[0][1:4]):
+            bar.append(box)
+    colors = [box.color for box in bar]
+    assert len(bar) > 100 and all(map(is_no_lighter, colors[1:], colors))
+    assert largest == 0 or colors[0] != colors[-1]
+
+    left, right = bar[0].x, bar[-1].x + bar[-1].width
+    under = min(label.y for label in labels if label.y > bar[0].y + bar[0].height)
+    ticks = [(label.x, cents(label.text)) for label in labels if label.y == under]
+    assert ticks == [(left, 0), ((left + right) // 2, largest // 2), (right, largest)]
+    return colors
+
+
+def audit_heatmap(boxes, labels, months, rows, totals):
+    """Reads it as an auditor would: each cell by its headings, and its shade by the legend."""
+    largest = max((cell or 0 for row in rows.values() for cell in row), default=0)
+    legend = audit_legend(boxes, labels, largest)
+    steps = len(legend) - 1
+    legend_amounts = [(2 * largest * at + steps) // (2 * steps) for at in range(len(legend))]
+
+    margin = next(label.x for label in labels if label.text == "Written")
+    footer = next(label.y for label in labels if label.text == "Reserve")
+    headings = [label for label in labels if re.fullmatch(r"\d{4}-\d\d", label.text)]
+    across = sorted((label.x, month_number(label.text)) for label in headings if label.x > margin)
+    down = sorted((label.y, month_number(label.text)) for label in headings if label.x == margin)
+    assert [month for _, month in across] == months and [month for _, month in down] == list(rows)
+
+    grid_top = max(label.y for label in headings if label.x > margin)
+    figures = [label for label in labels if label.y > grid_top and label.x > margin]
+    expected = [(x, "total", total) for (x, _), total in zip(across, totals)]
     shades = []
-    for amount, cell in zip(amounts, cells):
-        color = bytes.fromhex(cell.get("fill")[1:])
-        at = (int(cell.get("y")) * width + int(cell.get("x"))) * 3
-        assert pixels[at : at + 3] == color
-        shades.append((amount, color))
-    shades.sort()
-    assert shades[0][1] != shades[-1][1]
-    for (_, lighter), (_, darker) in zip(shades, shades[1:]):
-        assert all(dark <= light for dark, light in zip(darker, lighter))
+    for y, written in down:
+        in_row = [box for box in boxes if box.y <= y < box.y + box.height]
+        for (x, _), amount in zip(across, rows[written]):
+            colors = [box.color for box in in_row if box.x <= x < box.x + box.width]
+            if amount is None:
+                assert colors == []
+                continue
+            [color] = colors
+            shades.append((amount, color))
+            if len(months) <= 18:
+                expected.append((x, y, amount))
+
+    rule_top = boxes[-1].y
+    assert all(y < rule_top < footer for y, _ in down)
+    found = [(it.x, "total" if it.y > rule_top else it.y, cents(it.text)) for it in figures]
+    assert Counter(found) == Counter(expected)
+
+    # The cells and the legend are on one scale, where equal amounts have the same shade.
+    shades = sorted(shades + list(zip(legend_amounts, legend)))
+    for (smaller, lighter), (larger, darker) in zip(shades, shades[1:]):
+        assert is_no_lighter(darker, lighter) and (smaller < larger or lighter == darker)
+
+
+def audit_ppm(size, boxes, labels):
+    """Paints the SVG again, and expects the same pixels. Of a caption, it only checks the ink."""
+    width, height = size
+    with open("map.ppm", "rb") as ppm:
+        magic, stated_size, depth, pixels = ppm.read().split(b"\n", 3)
+    assert (magic, stated_size, depth) == (b"P6", b"%d %d" % size, b"255")
+    expected = bytearray(b"\xff" * (width * height * 3))
+
+    def paint(box):
+        assert 0 <= box.x <= width - box.width and 0 <= box.y <= height - box.height
+        for y in range(box.y, box.y + box.height):
+            at = (y * width + box.x) * 3
+            expected[at : at + box.width * 3] = box.color * box.width
+
+    for box in boxes:
+        paint(box)
+    for label in labels:
+        dot = label.dot
+        length = len(label.text) * 6 * dot
+        start = {"start": 0, "middle": -length // 2, "end": -length}[label.anchor]
+        is_figure = all(character in FIGURES for character in label.text)
+        for index, character in enumerate(label.text):
+            inked = 0
+            for row, column in product(range(9), range(5)):
+                along, down = start + (6 * index + column) * dot, row * dot - 7 * dot // 2
+                x, y = (down, -along - dot) if label.is_turned else (along, down)
+                at = ((label.y + y) * width + label.x + x) * 3
+                if is_figure:
+                    has_ink = FIGURE_ROWS[row].split()[FIGURES.index(character)][column] == "#"
+                else:
+                    has_ink = pixels[at : at + 3] == label.color
+                if has_ink:
+                    paint(Box(label.x + x, label.y + y, dot, dot, label.color))
+                    inked += 1
+            assert (inked == 0) == (character == " ")
+    assert pixels == expected
 
 
 random.seed(78)
@@ -107,12 +232,22 @@ for book, first, last in [
     (random_book(3000, 2023, 6), "2027-06", "2028-05"),
     (random_book(3000, 2023, 6), "2024-01", "2031-12"),
     ([(date(2026, 1, 31), 13, 2**63 - 1, "daily")], "2025-12", "2027-03"),
+    # Every line three times over, with the most columns that show amounts and then one more.
+    (sorted(random_book(40, 2026, 1) * 3), "2026-01", "2027-06"),
+    (sorted(random_book(40, 2026, 1) * 3), "2026-01", "2027-07"),
+    # Fewer cents than the legend has slices, and then nothing at all.
+    ([(date(2028, 2, 29), 12, 3, "rule of 78")], "2028-01", "2029-02"),
+    ([], "2026-01", "2026-01"),
 ]:
     months, rows, totals = run(book, first, last, "map.svg")
     assert run(book, first, last, "map.ppm") == (months, rows, totals)
     audit_amounts(book, months, rows)
-    audit_pictures(rows, totals)
+    size, boxes, labels = read_svg()
+    audit_heatmap(boxes, labels, months, rows, totals)
+    audit_ppm(size, boxes, labels)
 
-# A large book, and then every month that the calendar has.
-run(random_book(500_000, 2017, 10), "2017-01", "2026-12", "map.ppm")
+# A large book, whose last reserve is worked out again, and then every month that the calendar has.
+book = random_book(500_000, 2017, 10)
+months, _, totals = run(book, "2017-01", "2026-12", "map.ppm")
+assert totals[-1] == sum(unearned(policy, months[-1]) for policy in book)
 run(random_book(3, 2026, 1), "0000-01", "9999-12", "map.svg")
