@@ -84,7 +84,11 @@ spec fn spells(names: [[u8]], cells: [[u8]], policy: Policy) -> Bool {
   time.parsed_date(value_under("written", names, cells)) == policy.written
     and parsed_int(value_under("term_months", names, cells)) == policy.term
     and parsed_int(value_under("premium_cents", names, cells)) == policy.premium
-    and value_under("method", names, cells).lower_ascii().replace("-", " ") == policy.method.label
+    and value_under("method", names, cells).lower_ascii().replace("-", " ") == match policy.method {
+      :daily => "daily"
+      :twenty_fourths => "24ths"
+      :rule_of_78 => "rule of 78"
+    }
 }
 
 spec fn value_under(column: [u8], names: [[u8]], cells: [[u8]]) -> [u8] {
