@@ -97,7 +97,7 @@ fn Policy.unearned_share(self, month: YearMonth) -> Share {
 }
 
 fn sum_of_digits(months: Int) -> Int {
-  claim 2 * result == months * (months + 1) by { cases months % 2 == 0 }
+  claim 2 * result == months * (months + 1)
 
   months * (months + 1) / 2
 }

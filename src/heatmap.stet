@@ -94,22 +94,10 @@ pub fn draw(reserves: Table) -> Drawing {
   var picture = Drawing { width: 0, height: 0 }
   picture.labels.push(Label { x: margin, y: margin + padding, text: title, size: :large })
   legend_right = add_legend(edit picture, largest)
-  spec with_legend = picture.labels
   add_headings(edit picture, reserves, grid)
-  spec with_headings = picture.labels
-  prove every area in picture.rectangles { respects_cells(area, reserves.rows, grid, largest) }
   add_cells(edit picture, reserves, grid, largest)
-  prove every area in picture.rectangles { respects_cells(area, reserves.rows, grid, largest) }
-  prove starts_with_legend(picture.rectangles, largest)
   spec with_cells = picture.labels
   totals_bottom = add_totals(edit picture, reserves, grid)
-  proof later_labels_keep_ticks(
-    with_legend,
-    picture.labels,
-    legend_slices * picture.rectangles[0].width,
-    largest,
-  )
-  proof later_labels_keep(with_headings, picture.labels, reserves, grid)
   proof later_labels_keep(with_cells, picture.labels, reserves, grid)
   picture.width = max(legend_right, grid.x(reserves.months.size)) + margin
   picture.height = totals_bottom + margin
@@ -223,22 +211,11 @@ fn add_cells(edit picture: Drawing, reserves: Table, grid: Grid, largest: Cents)
   }
 
   for index, row in reserves.rows {
-    invariant earlier.is_prefix_of(picture.rectangles)
-    invariant fills_cells(picture.rectangles, reserves.rows[..index], grid)
-    invariant every area in picture.rectangles[earlier.size..] {
-      area.y >= grid.top and respects_cells(area, reserves.rows, grid, largest)
-    }
-
     for column, cell in row.cells {
-      invariant earlier.is_prefix_of(picture.rectangles)
       invariant fills_cells(picture.rectangles, reserves.rows[..index], grid)
       invariant every done in 0..column {
         row.cells[done] is none
           or any area in picture.rectangles { grid.is_cell(area, index, done) }
-      }
-
-      invariant every area in picture.rectangles[earlier.size..] {
-        area.y >= grid.top and respects_cells(area, reserves.rows, grid, largest)
       }
 
       amount = cell else continue

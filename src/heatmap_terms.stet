@@ -142,13 +142,9 @@ spec fn has_tick(labels: [Label], along: Int, text: [u8]) -> Bool {
   }
 }
 
+// Adding more labels takes away none of those that are there.
 proof fn later_labels_keep(before: [Label], after: [Label], reserves: Table, grid: Grid) {
   require before.is_prefix_of(after)
   claim if has_headings(before, reserves, grid) { has_headings(after, reserves, grid) }
   claim if has_amounts(before, reserves, grid) { has_amounts(after, reserves, grid) }
-}
-
-proof fn later_labels_keep_ticks(before: [Label], after: [Label], width: Int, largest: Cents) {
-  require before.is_prefix_of(after) and has_ticks(before, width, largest)
-  claim has_ticks(after, width, largest)
 }

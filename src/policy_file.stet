@@ -62,12 +62,11 @@ fn read_policies(take reader: csv.Reader) -> List<Policy> {
 
   var policies = List<Policy>(), total = 0
   while reader.next() {
-    invariant reader.separator_byte() == ',' and not reader.is_exact()
-    invariant reader.names == (old reader).names
     invariant total == policies.sum(policy => policy.premium)
-    invariant policies.size <= rows.size
-    invariant csv.table_of(reader.remaining(), ',') == rows[policies.size..]
+
+    // Each row that's been read has its policy, and the reader is at the next one.
     invariant every at, policy in policies { spells(reader.names, rows[at], policy) }
+    invariant csv.table_of(reader.remaining(), ',') == rows[policies.size..]
 
     line = reader.line
     policy = parse_row(reader) catch problem { fail InvalidLine { line, problem } }

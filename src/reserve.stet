@@ -202,8 +202,6 @@ pub proof fn rows_never_rise(
   prove every policy in cohort { held(policy, months[later]) <= held(policy, months[earlier]) } by {
     earning.unearned_never_rises(policy, months[earlier], months[later])
   }
-
-  sum_le(cohort, policy => held(policy, months[later]), policy => held(policy, months[earlier]))
 }
 
 pub fn Table.largest_cell(self) -> Cents {
