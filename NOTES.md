@@ -19,8 +19,10 @@
    for a policy whose term has run out.
 4. Each column's cells sum exactly to that month's booked reserve, which is the sum of the
    per-policy amounts. Every policy is counted once, in the row of its writing month.
-5. A larger amount is never shaded lighter than a smaller one.
+5. A larger amount is never shaded lighter than a smaller one. The cells and the legend share one
+   scale, and each cell is shaded by its own amount.
 6. A policy that can't be read stops the run. It's never left out of the reserve in silence.
+7. The printed table and the picture, in either format, show the same figures.
 
 ## Other rules that a user would notice
 - A writing month has no row if it has nothing unearned in any of the valuation months.
