@@ -102,6 +102,22 @@ test "a policy can't vanish between two stray quotes, such as ditto marks" {
     """) fails InvalidLine { line: 1, problem: :policy_in_quotes }
 }
 
+test "a mistyped policy can't vanish between two ditto marks either" {
+  mistyped = each("2026-02-30,12,240000,24ths", "2026-01-30,12,240000,24th")
+  expect parse("""
+    written,term_months,premium_cents,method,insured
+    2026-01-15,12,2400,24ths,"
+    {mistyped},"
+    """) fails InvalidLine { line: 2, problem: :policy_in_quotes }
+}
+
+test "a stray quote that ends the header can't swallow the first policy" {
+  expect parse("""
+    written,term_months,premium_cents,method,"
+    2026-01-15,12,240000,24ths,"
+    """) fails InvalidLine { line: 1, problem: :policy_in_quotes }
+}
+
 test "a quoted address or note may have several lines, or a date and a method" {
   note = each("12 High St,\nLeeds", "renewed,\n2025-01-15", "2025-01-15, daily")
   expect parse("note,{header}\"{note}\",2026-01-15,12,100,daily\n")
