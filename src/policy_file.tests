@@ -118,6 +118,49 @@ test "a stray quote that ends the header can't swallow the first policy" {
     """) fails InvalidLine { line: 1, problem: :policy_in_quotes }
 }
 
+// Which of a line's values are written in a way that can't be read.
+data Typos { date: Bool, term: Bool, premium: Bool, method: Bool }
+
+fn Typos.cells(self) -> List<Text> {
+  [
+    if @date { "15/01/2026" } else { "2026-01-15" },
+    if @term { "1 year" } else { "12" },
+    if @premium { "24.00" } else { "2400" },
+    if @method { "monthly" } else { "24ths" },
+  ]
+}
+
+type NoteColumn = Int where 0 <= it <= 4
+
+test "no line is lost between two stray quotes, wherever they are and whatever it says" (
+  first: Typos,
+  between: List<Typos?>,
+  last: Typos,
+  column: NoteColumn,
+  opens_in_header: Bool,
+  is_crlf: Bool,
+) {
+  opening = each("\"", "\"Ames")
+  closing = each("\"", "Bell\"")
+  heading = if opens_in_header { opening } else { "note" }
+  var lines: List<Text> = [with_note(columns, column, heading)]
+  if not opens_in_header { lines.push(with_note(first.cells(), column, opening)) }
+  for line in between {
+    lines.push(line.map(one => with_note(one.cells(), column, "")) else "")
+  }
+
+  lines.push(with_note(last.cells(), column, closing))
+
+  text = lines.join(if is_crlf { "\r\n" } else { "\n" })
+  opening_line = if opens_in_header { 1 } else { 2 }
+  expect parse(text) fails InvalidLine { line: opening_line, problem: :policy_in_quotes }
+}
+
+fn with_note(take cells: List<Text>, column: NoteColumn, note: Text) -> Text {
+  cells.insert(column, note)
+  cells.join(",")
+}
+
 test "a quoted address or note may have several lines, or a date and a method" {
   note = each("12 High St,\nLeeds", "renewed,\n2025-01-15", "2025-01-15, daily")
   expect parse("note,{header}\"{note}\",2026-01-15,12,100,daily\n")
