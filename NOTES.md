@@ -33,8 +33,9 @@
 - Column names and methods may be in any case, `rule-of-78` is accepted too, and spaces around a
   value are ignored.
 - Two identical lines are two policies.
-- A quoted value may run over several lines. But it's refused if a date and a method both stand in
-  it between commas or line breaks, since two stray quotes would otherwise swallow a policy.
+- A quoted value may run over several lines. But since two stray quotes would look the same, its row
+  is refused if two of the row's lines each have as many commas as a whole row needs, or if a date
+  and a method both stand in the value between commas or line breaks.
 - A file is refused if two columns have the same name, even ones that would be ignored.
 - The color scale is linear from zero to the picture's own largest cell, so shades can't be compared
   between pictures.

@@ -36,11 +36,13 @@ pub fn parse(text: Str) -> List<Policy> {
   claim if succeeds { earning.total_fits(result) }
 
   var reader = csv.named_reader(text, ',')
-  reader.rename_columns(name => name.trim().lower_ascii())
-  if reader.names.any(name => hides_policy(name)) {
+
+  // This comes before the names are trimmed, which could take away a line break.
+  if hides_policy(reader.names) {
     fail InvalidLine { line: reader.line, problem: :policy_in_quotes }
   }
 
+  reader.rename_columns(name => name.trim().lower_ascii())
   if not columns.all(name => reader.names.has(name)) {
     fail InvalidLine { line: reader.line, problem: :missing_column }
   }
@@ -98,7 +100,7 @@ spec fn value_under(column: [u8], names: [[u8]], cells: [[u8]]) -> [u8] {
 fn parse_row(row: csv.Reader) -> Policy {
   claim if succeeds { spells(row.names, row.row, result) }
 
-  if row.row.any(value => hides_policy(value)) { fail Problem.policy_in_quotes }
+  if hides_policy(row.row) { fail Problem.policy_in_quotes }
   written = Date.parse(cell(row, "written")) else fail Problem.bad_date
   months = cell(row, "term_months").to_int() else fail Problem.bad_term
   term = Term.of(months) else fail Problem.bad_term
@@ -109,11 +111,22 @@ fn parse_row(row: csv.Reader) -> Policy {
   Policy { written, term, premium, method }
 }
 
+// CSV reads all that's between two stray quotes, such as ditto marks, as one cell. If they're on
+// different lines, those lines become one row. Either sign of that is enough, since a line may be
+// mistyped, or may be short of cells.
+fn hides_policy(cells: [Text]) -> Bool {
+  cells.any(value => value.has('\n'))
+    and (full_lines(cells) > 1 or cells.any(value => runs_over_date_and_method(value)))
+}
+
+// How many of a row's lines have enough commas to be a row by themselves.
+fn full_lines(cells: [Text]) -> Int {
+  cells.join(",").lines().count(line => line.count(",") >= cells.size - 1)
+}
+
 const separators = ascii_set(",\n")
 
-// CSV reads all that's between two stray quotes, such as ditto marks, as one cell. If they're on
-// different policies' lines, that cell has a line break, a writing date and a method.
-fn hides_policy(value: Str) -> Bool {
+fn runs_over_date_and_method(value: Str) -> Bool {
   value.has('\n')
     and value.split_in(separators).any(part => Date.parse(part.trim()) is not none)
     and value.split_in(separators).any(part => parse_method(part.trim()) is not none)

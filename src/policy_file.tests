@@ -118,6 +118,14 @@ test "a stray quote that ends the header can't swallow the first policy" {
     """) fails InvalidLine { line: 1, problem: :policy_in_quotes }
 }
 
+test "a policy can't vanish between two ditto marks if its line stops short" {
+  expect parse("""
+    written,term_months,premium_cents,method,insured,broker
+    2026-01-15,12,2400,24ths,"
+    2026-01-30,12,240000,24ths,",Bell
+    """) fails InvalidLine { line: 2, problem: :policy_in_quotes }
+}
+
 // Which of a line's values are written in a way that can't be read.
 data Typos { date: Bool, term: Bool, premium: Bool, method: Bool }
 
@@ -165,4 +173,16 @@ test "a quoted address or note may have several lines, or a date and a method" {
   note = each("12 High St,\nLeeds", "renewed,\n2025-01-15", "2025-01-15, daily")
   expect parse("note,{header}\"{note}\",2026-01-15,12,100,daily\n")
     == [policy("2026-01-15", 12, 100, :daily)]
+}
+
+test "a long address is read in any column, unless two lines could each be a row" (
+  column: NoteColumn,
+) {
+  cells: List<Text> = ["2026-01-15", "12", "100", "daily"]
+  heading = with_note(columns, column, "\"postal\naddress\"")
+  address = with_note(cells, column, "\"Flat 1,\n12 High St,\nHeadingley,\nLeeds,\nLS6 1AA\"")
+  expect parse("{heading}\n{address}") == [policy("2026-01-15", 12, 100, :daily)]
+
+  two_rows = with_note(cells, column, "\"a,b,c,d,e\nf,g,h,i,j\"")
+  expect parse("{heading}\n{two_rows}") fails InvalidLine { line: 3, problem: :policy_in_quotes }
 }
