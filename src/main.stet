@@ -59,6 +59,14 @@ fn main() -> u8 {
   claim before io.save_with { heatmap.draw returned _ }
   claim before io.write_stdout(bytes) { last report.render returned text and bytes == text.bytes }
 
+  // The only file that's written is the one after --out, and never if that's the file of policies.
+  claim never uses files except [files.read, io.save_with]
+  claim before io.save_with(path, _, _) {
+    any cli.read<Options>(_, _, _, _, _) returned options {
+      path == options.out.path() and io.is_same_file(options.policies.path(), path) returned false
+    }
+  }
+
   options = cli.read<Options>("unearned") catch e { return cli.report(e) }
   format = format_of(options.out.text()) else return usage_error("--out must end in .svg or .ppm")
   input = options.policies.path()
