@@ -1,6 +1,7 @@
 import cli
 import io
 import time { YearMonth }
+import ./drawing { Drawing }
 import ./heatmap
 import ./policy_file
 import ./ppm
@@ -36,6 +37,10 @@ fn save_heatmap(reserves: Table, format: Format, path: Path) {
   })
 }
 
+spec fn is_the_heatmap(picture: Drawing) -> Bool {
+  last heatmap.draw returned made and identical(made, picture)
+}
+
 fn main() -> u8 {
   // The table is made from all the policies in the named file, for the months that were asked for.
   claim before reserve.tabulate(policies, months) {
@@ -57,6 +62,8 @@ fn main() -> u8 {
   }
 
   claim before io.save_with { heatmap.draw returned _ }
+  claim before svg.write(picture, _) { is_the_heatmap(picture) }
+  claim before ppm.write(picture, _) { is_the_heatmap(picture) }
   claim before io.write_stdout(bytes) { last report.render returned text and bytes == text.bytes }
 
   // The only file that's written is the one after --out, and never if that's the file of policies.
@@ -65,6 +72,12 @@ fn main() -> u8 {
     any cli.read<Options>(_, _, _, _, _) returned options {
       path == options.out.path() and io.is_same_file(options.policies.path(), path) returned false
     }
+  }
+
+  // Unless it only answers the command line, as for --help, an exit code of 0 means that the
+  // heatmap was saved and the table was printed.
+  claim if succeeds and result == 0 {
+    cli.report called or (io.save_with returned _ and io.write_stdout returned _)
   }
 
   options = cli.read<Options>("unearned") catch e { return cli.report(e) }
