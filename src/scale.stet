@@ -58,6 +58,13 @@ pub fn shade(amount: Cents, largest: Cents) -> Color {
   require amount <= largest
   claim never panics
 
+  // The color is as far along the ramp as the amount is toward `largest`, rounded up to a step.
+  claim if amount == 0 {
+    result == ramp[0]
+  } else {
+    result == ramp[(amount * darkest_step + largest - 1) / largest]
+  }
+
   ramp[step_of(amount, largest)]
 }
 
