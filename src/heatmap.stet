@@ -87,7 +87,9 @@ pub fn draw(reserves: Table) -> Drawing {
   claim has_ticks(result.labels, legend_slices * result.rectangles[0].width, darkest)
   claim has_headings(result.labels, reserves, layout)
   claim has_totals(result.labels, reserves, layout)
-  claim reserves.months.size > most_wide_columns or has_amounts(result.labels, reserves, layout)
+
+  // The limit is README.md's, and is written out so that a change to the layout can't move it.
+  claim reserves.months.size > 18 or has_amounts(result.labels, reserves, layout)
 
   grid = grid_for(reserves)
   largest = reserves.largest_cell()
