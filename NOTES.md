@@ -8,9 +8,18 @@
    business is written.
 2. **Does the rule of 78 count the writing month as a whole month?** Here it does, whatever the day.
    A 12-month policy has 66/78 unearned at the end of its writing month. Counting only completed
-   months would hold a larger reserve for policies written after the 1st.
+   months would hold a larger reserve for policies written after the 1st. As it is, a one-month
+   policy that's written on the 31st has nothing unearned that evening.
 3. **Is "the booked reserve" a figure from a ledger?** The spec defines it as the sum of the
    per-policy amounts, so it's worked out here, and no ledger is read.
+4. **Does a policy file need quoted values of several lines, such as addresses?** They're accepted,
+   and told from stray quotes by the two signs below. That refuses a few real notes. It also misses
+   stray quotes around a line that's both short of cells and has an unreadable date or method, and
+   that policy is then left out, against rule 6. Refusing every such value would close the gap.
+5. **Should a very long range be refused?** The spec gives no limit, so there's none. With the
+   example's policies, `--to 3026-12` in place of 2026-12 saves a PPM of 1 GB.
+6. **Should two ignored columns be allowed the same name?** The file is refused, so one has to be
+   renamed. The alternative is to refuse a repeat only among the four columns that are read.
 
 ## Rules that must always hold
 1. A policy's unearned amount is a whole number of cents, from zero to its written premium.
@@ -36,9 +45,12 @@
 - A quoted value may run over several lines. But since two stray quotes would look the same, its row
   is refused if two of the row's lines each have as many commas as a whole row needs, or if a date
   and a method both stand in the value between commas or line breaks.
-- A file is refused if two columns have the same name, even ones that would be ignored.
+- A file is refused if two columns have the same name, even ones that would be ignored. Any number
+  may have no name.
 - The color scale is linear from zero to the picture's own largest cell, so shades can't be compared
   between pictures.
 - With up to 18 valuation months, each cell shows its amount. With more, the cells are plain squares.
 - The heatmap replaces any file of that name, apart from the file of policies. It's saved before the
   table is printed, and if it can't be saved, nothing is printed.
+- A run that's interrupted while it saves leaves the old heatmap as it was, and a hidden file ending
+  in `.saving~` beside it, until the next save under that name.
