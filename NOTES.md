@@ -14,8 +14,9 @@
    per-policy amounts, so it's worked out here, and no ledger is read.
 4. **Does a policy file need quoted values of several lines, such as addresses?** They're accepted,
    and told from stray quotes by the two signs below. That refuses a few real notes. It also misses
-   stray quotes around a line that's both short of cells and has an unreadable date or method, and
-   that policy is then left out, against rule 6. Refusing every such value would close the gap.
+   stray quotes if one of their lines is short of cells and a date or method between them can't be
+   read either. A policy is then left out, against rule 6. Refusing every value of several lines
+   would close the gap.
 5. **Should a very long range be refused?** The spec gives no limit, so there's none. With the
    example's policies, `--to 3026-12` in place of 2026-12 saves a PPM of 1 GB.
 6. **Should two ignored columns be allowed the same name?** The file is refused, so one has to be
