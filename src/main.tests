@@ -81,6 +81,24 @@ test "a wrong policy leaves the last heatmap as it was" with scenarios {
   })
 }
 
+test "stray quotes stop the run, even around a short line and a mistyped date" with scenarios {
+  with_book(() => {
+    write_file("map.svg", "last month's")
+    write_file(
+      "bad.csv",
+      """
+        written,term_months,premium_cents,method,note,broker
+        2026-01-15,12,2400,24ths,"
+        15/01/2026,12,240000,24ths,",Ames
+
+        """,
+    )
+    expect run_command("bad.csv --from 2026-01 --to 2026-02 --out map.svg")
+      == failure("bad.csv: line 2: a quoted value has to end on its own line")
+    expect read_file("map.svg") == "last month's"
+  })
+}
+
 test "a wrong range is refused" with scenarios {
   with_book(() => {
     expect_usage_error("book.csv --from 2026-03 --to 2026-01 -o map.svg", "--from is after --to")
