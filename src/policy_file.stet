@@ -27,6 +27,9 @@ pub fn parse(text: Str) -> List<Policy> {
   spec rows = csv.table_of(csv.without_bom(text, true), ',')
   spec names = (rows.first() else []).map(name => name.trim().lower_ascii())
 
+  // Each line after the header that isn't empty is one policy, whatever quotes the file has.
+  claim if succeeds { result.size == text.lines().count(line => line != "") - 1 }
+
   // Each row after the header gives one policy, in order, and that's the policy which it spells.
   claim if succeeds { result.size == rows.size - 1 }
   claim if succeeds {

@@ -186,3 +186,51 @@ test "a long address is read in any column, unless two lines could each be a row
   two_rows = with_note(cells, column, "\"a,b,c,d,e\nf,g,h,i,j\"")
   expect parse("{heading}\n{two_rows}") fails InvalidLine { line: 3, problem: :policy_in_quotes }
 }
+
+// How the two ignored columns may be written. Some leave a line short of cells, or give it too
+// many.
+table Notes   | text: Str                     | is_valid: Bool {
+  plain       | ",Ames,"                      | true
+  quoted      | ",\"Ames, J\",\"6\"\" pipe\"" | true
+  left_out    | ""                            | false
+  short_ditto | ",\""                         | false
+  first_ditto | ",\",Ames"                    | false
+  last_ditto  | ",Ames,\""                    | false
+  long_ditto  | ",Ames,Bell,\""               | false
+  two_lines   | ",\"1 High St\nLeeds\",Ames"  | false
+  carriage    | ",Ames,\"1 High St\rLeeds\""  | false
+}
+
+data Line { has_typo: Bool, notes: Notes }
+
+fn Line.written_out(self) -> Text {
+  "{if @has_typo { "15/01/2026" } else { "2026-01-15" }},12,2400,24ths{@notes.text}"
+}
+
+// The line at which a file is refused, or none if it's accepted.
+fn refused_line(text: Str) -> Int? {
+  _ = parse(text) catch e {
+    return match e {
+      InvalidLine(invalid) => invalid.line
+      csv.ParseError(invalid) => invalid.line
+    }
+  }
+
+  none
+}
+
+test "each line is one policy, or the file is refused at the first that isn't" (
+  lines: List<Line?>,
+  is_crlf: Bool,
+) {
+  ending = if is_crlf { "\r\n" } else { "\n" }
+  text = "written,term_months,premium_cents,method,note,broker{ending}"
+    + lines.map(line => line.map(one => one.written_out()) else "").join(ending)
+  first_wrong =
+    lines.find_where(line => line is some(one) and (one.has_typo or not one.notes.is_valid))
+  if first_wrong is some(at) {
+    expect refused_line(text) == at + 2
+  } else {
+    expect parse(text).size == lines.count(line => line is not none)
+  }
+}
