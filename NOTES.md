@@ -12,14 +12,9 @@
    policy that's written on the 31st has nothing unearned that evening.
 3. **Is "the booked reserve" a figure from a ledger?** The spec defines it as the sum of the
    per-policy amounts, so it's worked out here, and no ledger is read.
-4. **Does a policy file need quoted values of several lines, such as addresses?** They're accepted,
-   and told from stray quotes by the two signs below. That refuses a few real notes. It also misses
-   stray quotes if one of their lines is short of cells and a date or method between them can't be
-   read either. A policy is then left out, against rule 6. Refusing every value of several lines
-   would close the gap.
-5. **Should a very long range be refused?** The spec gives no limit, so there's none. With the
+4. **Should a very long range be refused?** The spec gives no limit, so there's none. With the
    example's policies, `--to 3026-12` in place of 2026-12 saves a PPM of 1 GB.
-6. **Should two ignored columns be allowed the same name?** The file is refused, so one has to be
+5. **Should two ignored columns be allowed the same name?** The file is refused, so one has to be
    renamed. The alternative is to refuse a repeat only among the four columns that are read.
 
 ## Rules that must always hold
@@ -31,7 +26,8 @@
    per-policy amounts. Every policy is counted once, in the row of its writing month.
 5. A larger amount is never shaded lighter than a smaller one. The cells and the legend share one
    scale, and each cell is shaded by its own amount.
-6. A policy that can't be read stops the run. It's never left out of the reserve in silence.
+6. A policy that can't be read stops the run. It's never left out of the reserve in silence. In an
+   accepted file, every line after the header that isn't empty is exactly one policy in the reserve.
 7. The printed table and the picture, in either format, show the same figures.
 
 ## Other rules that a user would notice
@@ -43,9 +39,7 @@
 - Column names and methods may be in any case, `rule-of-78` is accepted too, and spaces around a
   value are ignored.
 - Two identical lines are two policies.
-- A quoted value may run over several lines. But since two stray quotes would look the same, its row
-  is refused if two of the row's lines each have as many commas as a whole row needs, or if a date
-  and a method both stand in the value between commas or line breaks.
+- Only a line with nothing on it is empty. One of just spaces or commas is refused.
 - A file is refused if two columns have the same name, even ones that would be ignored. Any number
   may have no name.
 - The color scale is linear from zero to the picture's own largest cell, so shades can't be compared

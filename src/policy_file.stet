@@ -5,15 +5,15 @@ import ./earning { Cents, Method, Policy, Term }
 
 const columns: List<Text> = ["written", "term_months", "premium_cents", "method"]
 
-pub table Problem  | message: LogLine {
-  missing_column   | "the header needs the columns written, term_months, premium_cents and method"
-  bad_date         | "written must be a date, such as 2026-01-15"
-  bad_term         | "term_months must be a whole number, 1 or more"
-  late_expiry      | "the policy runs past the year 9999"
-  bad_premium      | "premium_cents must be a whole number of cents, from 0 to 2^63 - 1"
-  bad_method       | "method must be daily, 24ths or rule of 78"
-  policy_in_quotes | "a quote runs on over another policy's line"
-  total_too_high   | "the premiums add up to more than 2^63 - 1 cents"
+pub table Problem | message: LogLine {
+  missing_column  | "the header needs the columns written, term_months, premium_cents and method"
+  bad_date        | "written must be a date, such as 2026-01-15"
+  bad_term        | "term_months must be a whole number, 1 or more"
+  late_expiry     | "the policy runs past the year 9999"
+  bad_premium     | "premium_cents must be a whole number of cents, from 0 to 2^63 - 1"
+  bad_method      | "method must be daily, 24ths or rule of 78"
+  line_break      | "a quoted value has to end on its own line"
+  total_too_high  | "the premiums add up to more than 2^63 - 1 cents"
 }
 
 pub data InvalidLine { line: Int, problem: Problem }
@@ -24,63 +24,96 @@ InvalidLine is Shown {
 
 // Fails at the first line that's wrong, since a reserve that leaves a policy out would mislead.
 pub fn parse(text: Str) -> List<Policy> {
-  spec rows = csv.table_of(csv.without_bom(text, true), ',')
-  spec names = (rows.first() else []).map(name => name.trim().lower_ascii())
+  spec filled = text.lines().filter(line => line != "")
 
   // Each line after the header that isn't empty is one policy, whatever quotes the file has.
   claim if succeeds { result.size == text.lines().count(line => line != "") - 1 }
 
-  // Each row after the header gives one policy, in order, and that's the policy which it spells.
-  claim if succeeds { result.size == rows.size - 1 }
+  // The policies are in order, and each is the one that its line spells.
   claim if succeeds {
-    every at, policy in result { spells(names, rows[at + 1], policy) }
+    every at, policy in result {
+      spells(names_in(filled[0]), csv.cells_of(filled[at + 1], ','), policy)
+    }
+  }
+
+  // No value or column name runs past its line's end, or holds a CR.
+  claim if succeeds {
+    every line in filled { is_whole_row(line) }
   }
 
   claim if succeeds { earning.total_fits(result) }
 
-  var reader = csv.named_reader(text, ',')
-
-  // This comes before the names are trimmed, which could take away a line break.
-  if hides_policy(reader.names) {
-    fail InvalidLine { line: reader.line, problem: :policy_in_quotes }
-  }
-
-  reader.rename_columns(name => name.trim().lower_ascii())
-  if not columns.all(name => reader.names.has(name)) {
-    fail InvalidLine { line: reader.line, problem: :missing_column }
-  }
-
-  prove reader.names == names
-  prove csv.table_of(reader.remaining(), ',') == rows[1..]
-  read_policies(reader)
-}
-
-fn read_policies(take reader: csv.Reader) -> List<Policy> {
-  proved require reader.separator_byte() == ',' and not reader.is_exact()
-  spec rows = csv.table_of((old reader).remaining(), ',')
-  claim if succeeds { result.size == rows.size }
-  claim if succeeds {
-    every at, policy in result { spells((old reader).names, rows[at], policy) }
-  }
-
-  claim if succeeds { earning.total_fits(result) }
+  lines = text.lines()
+  header_at = lines.find_where(line => line != "")
+    else fail InvalidLine { line: 1, problem: :missing_column }
+  names = read_names(lines[header_at], header_at + 1)
 
   var policies = List<Policy>(), total = 0
-  while reader.next() {
+  for at in header_at + 1..lines.size {
     invariant total == policies.sum(policy => policy.premium)
 
-    // Each row that's been read has its policy, and the reader is at the next one.
-    invariant every at, policy in policies { spells(reader.names, rows[at], policy) }
-    invariant csv.table_of(reader.remaining(), ',') == rows[policies.size..]
+    // The lines so far are the header and one line for each policy, apart from empty ones.
+    invariant lines[..at].count(line => line != "") == policies.size + 1
+    invariant every i, policy in policies {
+      spells(names, csv.cells_of(filled[i + 1], ','), policy)
+    }
 
-    line = reader.line
-    policy = parse_row(reader) catch problem { fail InvalidLine { line, problem } }
+    invariant every i in 0..at { lines[i] == "" or is_whole_row(lines[i]) }
+
+    if lines[at].is_empty() { continue }
+    prove filled[policies.size + 1] == lines[at] by {
+      filter_join(lines[..at], lines[at..], line => line != "")
+      filter_join([lines[at]], lines[at + 1..], line => line != "")
+    }
+
+    line = at + 1
+    cells = read_cells(lines[at], line)
+    if cells.size != names.size { fail csv.ParseError { line, kind: :wrong_cell_count } }
+    policy = parse_row(names, cells) catch problem { fail InvalidLine { line, problem } }
     total = total.checked_add(policy.premium)
       else fail InvalidLine { line, problem: :total_too_high }
     policies.push(policy)
   }
 
   policies
+}
+
+spec fn names_in(header: [u8]) -> [[u8]] {
+  csv.cells_of(header, ',').map(name => name.trim().lower_ascii())
+}
+
+spec fn is_whole_row(line: [u8]) -> Bool {
+  csv.is_record(line, ',', Int.max_value()) and not line.has('\r')
+}
+
+fn read_names(header: Str, line: Size) -> List<Text> {
+  proved require header != ""
+  claim if succeeds { is_whole_row(header) and result == names_in(header) }
+
+  names = read_cells(header, line).map(name => name.trim().lower_ascii())
+  named = names.filter(name => name != "")
+  if Set.of(named).size < named.size { fail csv.ParseError { line, kind: :duplicate_column } }
+  if not columns.all(name => names.has(name)) {
+    fail InvalidLine { line, problem: :missing_column }
+  }
+
+  names
+}
+
+// The CSV reader is given one line at a time, so that two stray quotes can't join lines into a row.
+fn read_cells(text: Str, line: Size) -> List<Text> {
+  proved require text != ""
+  claim if succeeds { is_whole_row(text) and result == csv.cells_of(text, ',') }
+
+  // Unlike csv.reader, this one doesn't drop a byte-order mark, which only the file may begin with.
+  var reader = csv.reader_with_blank_lines(text, ',')
+  _ = reader.next() catch e {
+    if e.kind is :unclosed_quote { fail InvalidLine { line, problem: :line_break } }
+    fail csv.ParseError { line, kind: e.kind }
+  }
+
+  if text.has('\r') { fail InvalidLine { line, problem: :line_break } }
+  reader.row
 }
 
 // True if a row with these cells, under these column names, describes the policy.
@@ -100,45 +133,24 @@ spec fn value_under(column: [u8], names: [[u8]], cells: [[u8]]) -> [u8] {
   if at < cells.size { cells[at].trim() } else { [] }
 }
 
-fn parse_row(row: csv.Reader) -> Policy {
-  claim if succeeds { spells(row.names, row.row, result) }
+fn parse_row(names: [Text], cells: [Text]) -> Policy {
+  claim if succeeds { spells(names, cells, result) }
 
-  if hides_policy(row.row) { fail Problem.policy_in_quotes }
-  written = Date.parse(cell(row, "written")) else fail Problem.bad_date
-  months = cell(row, "term_months").to_int() else fail Problem.bad_term
+  written = Date.parse(cell(names, cells, "written")) else fail Problem.bad_date
+  months = cell(names, cells, "term_months").to_int() else fail Problem.bad_term
   term = Term.of(months) else fail Problem.bad_term
   if not earning.fits_calendar(written, term) { fail Problem.late_expiry }
-  cents = cell(row, "premium_cents").to_int() else fail Problem.bad_premium
+  cents = cell(names, cells, "premium_cents").to_int() else fail Problem.bad_premium
   premium = Cents.of(cents) else fail Problem.bad_premium
-  method = parse_method(cell(row, "method")) else fail Problem.bad_method
+  method = parse_method(cell(names, cells, "method")) else fail Problem.bad_method
   Policy { written, term, premium, method }
 }
 
-// CSV reads all that's between two stray quotes, such as ditto marks, as one cell. If they're on
-// different lines, those lines become one row. Either sign of that is enough, since a line may be
-// mistyped, or may be short of cells.
-fn hides_policy(cells: [Text]) -> Bool {
-  cells.any(value => value.has('\n'))
-    and (full_lines(cells) > 1 or cells.any(value => runs_over_date_and_method(value)))
-}
+fn cell(names: [Text], cells: [Text], column: Str) -> Str {
+  claim result == value_under(column, names, cells)
 
-// How many of a row's lines have enough commas to be a row by themselves.
-fn full_lines(cells: [Text]) -> Int {
-  cells.join(",").lines().count(line => line.count(",") >= cells.size - 1)
-}
-
-const separators = ascii_set(",\n")
-
-fn runs_over_date_and_method(value: Str) -> Bool {
-  value.has('\n')
-    and value.split_in(separators).any(part => Date.parse(part.trim()) is not none)
-    and value.split_in(separators).any(part => parse_method(part.trim()) is not none)
-}
-
-fn cell(row: csv.Reader, column: Str) -> Str {
-  claim result == value_under(column, row.names, row.row)
-
-  (row.get(column) else panic("the header has every column")).trim()
+  at = names.find_where(name => name == column) else panic("the header has every column")
+  cells[at].trim()
 }
 
 fn parse_method(text: Str) -> Method? {

@@ -87,19 +87,19 @@ test "a policy can't vanish between two stray quotes, such as ditto marks" {
     2026-01-15,12,100,daily,Ames
     2026-01-16,12,200,daily,"
     2026-01-17,12,300,24ths,"
-    """) fails InvalidLine { line: 3, problem: :policy_in_quotes }
+    """) fails InvalidLine { line: 3, problem: :line_break }
 
   // The quotes may hold the end of one line and the start of the next.
   expect parse("""
     written,term_months,insured,premium_cents,method
     2026-01-16,12,",200, Rule-of-78\r
     2026-01-17,12,",300,daily
-    """) fails InvalidLine { line: 2, problem: :policy_in_quotes }
+    """) fails InvalidLine { line: 2, problem: :line_break }
 
   expect parse("""
     written,term_months,premium_cents,method,"insured
     2026-01-15,12,100,daily,Ames"
-    """) fails InvalidLine { line: 1, problem: :policy_in_quotes }
+    """) fails InvalidLine { line: 1, problem: :line_break }
 }
 
 test "a mistyped policy can't vanish between two ditto marks either" {
@@ -108,14 +108,14 @@ test "a mistyped policy can't vanish between two ditto marks either" {
     written,term_months,premium_cents,method,insured
     2026-01-15,12,2400,24ths,"
     {mistyped},"
-    """) fails InvalidLine { line: 2, problem: :policy_in_quotes }
+    """) fails InvalidLine { line: 2, problem: :line_break }
 }
 
 test "a stray quote that ends the header can't swallow the first policy" {
   expect parse("""
     written,term_months,premium_cents,method,"
     2026-01-15,12,240000,24ths,"
-    """) fails InvalidLine { line: 1, problem: :policy_in_quotes }
+    """) fails InvalidLine { line: 1, problem: :line_break }
 }
 
 test "a policy can't vanish between two ditto marks if its line stops short" {
@@ -123,7 +123,7 @@ test "a policy can't vanish between two ditto marks if its line stops short" {
     written,term_months,premium_cents,method,insured,broker
     2026-01-15,12,2400,24ths,"
     2026-01-30,12,240000,24ths,",Bell
-    """) fails InvalidLine { line: 2, problem: :policy_in_quotes }
+    """) fails InvalidLine { line: 2, problem: :line_break }
 }
 
 // Which of a line's values are written in a way that can't be read.
@@ -161,7 +161,7 @@ test "no line is lost between two stray quotes, wherever they are and whatever i
 
   text = lines.join(if is_crlf { "\r\n" } else { "\n" })
   opening_line = if opens_in_header { 1 } else { 2 }
-  expect parse(text) fails InvalidLine { line: opening_line, problem: :policy_in_quotes }
+  expect parse(text) fails InvalidLine { line: opening_line, problem: :line_break }
 }
 
 fn with_note(take cells: List<Text>, column: NoteColumn, note: Text) -> Text {
@@ -169,22 +169,44 @@ fn with_note(take cells: List<Text>, column: NoteColumn, note: Text) -> Text {
   cells.join(",")
 }
 
-test "a quoted address or note may have several lines, or a date and a method" {
-  note = each("12 High St,\nLeeds", "renewed,\n2025-01-15", "2025-01-15, daily")
-  expect parse("note,{header}\"{note}\",2026-01-15,12,100,daily\n")
+test "a quoted value on one line may have commas, doubled quotes, or a date and a method" {
+  note = each("1 High St, Leeds", "6\"\" pipe", "", "2025-01-15, daily")
+  expect parse("note,{header}\"{note}\",2026-01-15,12,100,\"daily\"\n")
     == [policy("2026-01-15", 12, 100, :daily)]
 }
 
-test "a long address is read in any column, unless two lines could each be a row" (
-  column: NoteColumn,
-) {
-  cells: List<Text> = ["2026-01-15", "12", "100", "daily"]
-  heading = with_note(columns, column, "\"postal\naddress\"")
-  address = with_note(cells, column, "\"Flat 1,\n12 High St,\nHeadingley,\nLeeds,\nLS6 1AA\"")
-  expect parse("{heading}\n{address}") == [policy("2026-01-15", 12, 100, :daily)]
+test "a line break is refused in any value or column name, at the line where that starts" {
+  ending = each("\n", "\r\n")
+  line_break = each("\n", "\r\n", "\r", "\n\n")
+  var rows: List<List<Text>> = [
+    ["written", "term_months", "premium_cents", "method", "address"],
+    ["2026-01-15", "12", "100", "daily", "Hull"],
+    ["2026-01-15", "12", "100", "daily", "Leeds"],
+  ]
+  row = each(0..3)
+  edit value = rows[row][each(0..5)]
 
-  two_rows = with_note(cells, column, "\"a,b,c,d,e\nf,g,h,i,j\"")
-  expect parse("{heading}\n{two_rows}") fails InvalidLine { line: 3, problem: :policy_in_quotes }
+  // At either end of a value, trimming would take the break away.
+  value.insert(each(0, 1, value.size), line_break)
+  value = "\"{value}\""
+
+  // An empty line comes before each row.
+  text = rows.map(cells => ending + cells.join(",")).join(ending)
+  expect parse(text) fails InvalidLine { line: 2 * row + 2, problem: :line_break }
+}
+
+test "a CR outside quotes is refused too, even at the end of a line" {
+  rest = each("Ames\rBell\n", "Ames\r\r\n", "Ames\r")
+  expect parse(
+    "written,term_months,premium_cents,method,note\n2026-01-15,12,100,daily,{rest}"
+  ) fails csv.ParseError { line: 2, kind: :bare_cr }
+}
+
+test "a line that only looks empty is refused" {
+  expect parse("{header}\n{each(" ", "\"\"", "\u{feff}")}\n") fails csv.ParseError {
+    line: 3,
+    kind: :wrong_cell_count,
+  }
 }
 
 // How the two ignored columns may be written. Some leave a line short of cells, or give it too
