@@ -1,22 +1,5 @@
 # Notes
 
-## Open questions about the spec
-1. **What does a policy hold before it's written?** The spec says that its unearned amount never
-   rises. Counting it as zero would make it rise in the writing month, and counting it in full would
-   book a reserve for premium that doesn't exist yet. So it has no amount until its writing month:
-   its cell is blank, and it adds nothing to the reserve. The reserve as a whole does rise when new
-   business is written.
-2. **Does the rule of 78 count the writing month as a whole month?** Here it does, whatever the day.
-   A 12-month policy has 66/78 unearned at the end of its writing month. Counting only completed
-   months would hold a larger reserve for policies written after the 1st. As it is, a one-month
-   policy that's written on the 31st has nothing unearned that evening.
-3. **Is "the booked reserve" a figure from a ledger?** The spec defines it as the sum of the
-   per-policy amounts, so it's worked out here, and no ledger is read.
-4. **Should a very long range be refused?** The spec gives no limit, so there's none. With the
-   example's policies, `--to 3026-12` in place of 2026-12 saves a PPM of 1 GB.
-5. **Should two ignored columns be allowed the same name?** The file is refused, so one has to be
-   renamed. The alternative is to refuse a repeat only among the four columns that are read.
-
 ## Rules that must always hold
 1. A policy's unearned amount is a whole number of cents, from zero to its written premium.
 2. Once a policy is written, its unearned amount never rises as the valuation month advances.
@@ -29,8 +12,18 @@
 6. A policy that can't be read stops the run. It's never left out of the reserve in silence. In an
    accepted file, every line after the header that isn't empty is exactly one policy in the reserve.
 7. The printed table and the picture, in either format, show the same figures.
+8. Each policy is read from the one column of each of the four names, whatever the other columns
+   are called.
+9. A refused run prints no table, and leaves any old heatmap as it was.
 
 ## Other rules that a user would notice
+- A policy has no amount before its writing month, which isn't the same as zero. So its amount never
+  rises, though the reserve as a whole does when new business is written.
+- The rule of 78 counts the writing month whole, whatever the day. So a one-month policy that's
+  written on the 31st has nothing unearned that evening.
+- The booked reserve is worked out from the policies, and no ledger is read.
+- A range of more than 600 valuation months is refused before the policies are read. Terms and
+  writing dates aren't held to that limit.
 - A writing month has no row if it has nothing unearned in any of the valuation months.
 - Amounts are read in cents, and shown in whole units with two decimals and no currency sign.
 - A negative premium, such as a refund, is refused. A premium of zero is accepted.
@@ -40,8 +33,8 @@
   value are ignored.
 - Two identical lines are two policies.
 - Only a line with nothing on it is empty. One of just spaces or commas is refused.
-- A file is refused if two columns have the same name, even ones that would be ignored. Any number
-  may have no name.
+- A header that repeats one of the four names is refused, even in another case or with spaces around
+  it, and even if the two columns agree. Ignored columns may share a name, or have none.
 - The color scale is linear from zero to the picture's own largest cell, so shades can't be compared
   between pictures.
 - With up to 18 valuation months, each cell shows its amount. With more, the cells are plain squares.
