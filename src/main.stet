@@ -14,9 +14,11 @@ import ./svg
 data Options {
   policies: cli.File,  // a CSV file with the columns written, term_months, premium_cents and method
   first: YearMonth,    // the first valuation month
-  last: YearMonth,     // the last valuation month
+  last: YearMonth,     // the last valuation month, for a range of at most 600 months
   out: cli.File,       // where to save the heatmap, ending in .svg or .ppm
-} where first <= last, "--from is after --to"
+}
+  where first <= last, "--from is after --to",
+    first.months_until(last) < 600, "a range may have 600 valuation months at most"
 
 Options is cli.Cli {
   policies as "POLICIES", first as "--from YYYY-MM", last as "--to YYYY-MM", out as "-o --out FILE"
@@ -49,6 +51,13 @@ fn main() -> u8 {
         path == options.policies.path()
           and any policy_file.parse(given) returned parsed { given == text and parsed == policies }
       }
+    }
+  }
+
+  // No file is read unless the range has from 1 to 600 months, counting both ends.
+  claim before io.read_text {
+    any cli.read<Options>(_, _, _, _, _) returned options {
+      1 <= options.first.months_until(options.last) + 1 <= 600
     }
   }
 

@@ -107,6 +107,49 @@ test "a wrong range is refused" with scenarios {
   })
 }
 
+test "a range of 600 months is accepted" with scenarios {
+  with_book(() => {
+    write_file("one.csv", "written,term_months,premium_cents,method\n2026-01-15,12,2400,24ths\n")
+    var months = "", amounts = ""
+    for at in 0..600 {
+      months.add("  {2026 + at / 12}-{(at % 12 + 1).zero_pad(2)}")
+      amounts.add("{max(23 - 2 * at, 0)}.00".pad_start(9))
+    }
+
+    expect run_command("one.csv --from 2026-01 --to 2075-12 --out map.svg") == CommandResult {
+      stdout: "Unearned premium at each month's end\n\n"
+        + "Written{months}\n2026-01{amounts}\nReserve{amounts}\n",
+    }
+  })
+}
+
+test "a longer range is refused in either format, before the policies are read" with scenarios {
+  with_book(() => {
+    out = each("map.svg", "map.ppm")
+    write_file("{out}", "last month's")
+    for range in [
+      "2026-01 --to 2076-01",
+      "2026-12 --to 2076-12",
+      "2026-01 --to 3026-12",
+      "0000-01 --to 9999-12",
+    ] {
+      for input in ["book.csv", "gone.csv"] {
+        expect_usage_error("{input} --from {range} --out {out}", "600 valuation months at most")
+      }
+    }
+
+    expect read_file("{out}") == "last month's"
+  })
+}
+
+test "a term or a writing date may be far outside the range" with scenarios {
+  with_book(() => {
+    write_file("old.csv", "written,term_months,premium_cents,method\n1926-01-15,2400,4800,24ths")
+    expect run_command("old.csv {quarter}").stdout
+      .ends_with("\n1926-01    23.99    23.97    23.95\nReserve    23.99    23.97    23.95\n")
+  })
+}
+
 test "the heatmap is only saved in a known format, and never over the policies" with scenarios {
   with_book(() => {
     expect_usage_error("book.csv --from 2026-01 --to 2026-03 -o map.png", "--out must end in")

@@ -246,8 +246,16 @@ for book, first, last in [
     audit_heatmap(boxes, labels, months, rows, totals)
     audit_ppm(size, boxes, labels)
 
-# A large book, whose last reserve is worked out again, and then every month that the calendar has.
+# A large book, whose last reserve is worked out again, and then the longest range, in both formats
+# and at each end of the calendar.
 book = random_book(500_000, 2017, 10)
 months, _, totals = run(book, "2017-01", "2026-12", "map.ppm")
 assert totals[-1] == sum(unearned(policy, months[-1]) for policy in book)
-run(random_book(3, 2026, 1), "0000-01", "9999-12", "map.svg")
+for book, first, last in [
+    (random_book(30, 1, 49), "0000-01", "0049-12"),
+    (random_book(30, 2026, 50), "2026-07", "2076-06"),
+    (random_book(30, 9950, 46), "9950-01", "9999-12"),
+]:
+    months, rows, totals = run(book, first, last, "map.svg")
+    assert run(book, first, last, "map.ppm") == (months, rows, totals)
+    audit_amounts(book, months, rows)
