@@ -99,6 +99,41 @@ test "stray quotes stop the run, even around a short line and a mistyped date" w
   })
 }
 
+test "ignored columns may share a name, but the four that are read may not" with scenarios {
+  with_book(() => {
+    write_file(
+      "joined.csv",
+      """
+        name,written,term_months,Name,premium_cents,method,name
+        Ames,2026-01-15,12,Hull,2400,24ths,999
+        Bell,2026-02-01,12,York,36500,daily,daily
+        """,
+    )
+    expect run_command("joined.csv --from 2026-01 --to 2026-02 --out map.svg") == CommandResult {
+      stdout: """
+        Unearned premium at each month's end
+
+        Written  2026-01  2026-02
+        2026-01    23.00    21.00
+        2026-02        -   337.00
+        Reserve    23.00   358.00
+
+        """,
+    }
+
+    write_file(
+      "bad.csv",
+      """
+        written,term_months,premium_cents,method, Method
+        2026-01-15,12,2400,24ths,24ths
+        """,
+    )
+    expect run_command("bad.csv {quarter}") == failure(
+      "bad.csv: line 1: the header repeats written, term_months, premium_cents or method"
+    )
+  })
+}
+
 test "a wrong range is refused" with scenarios {
   with_book(() => {
     expect_usage_error("book.csv --from 2026-03 --to 2026-01 -o map.svg", "--from is after --to")

@@ -7,6 +7,7 @@ const columns: List<Text> = ["written", "term_months", "premium_cents", "method"
 
 pub table Problem | message: LogLine {
   missing_column  | "the header needs the columns written, term_months, premium_cents and method"
+  repeated_column | "the header repeats written, term_months, premium_cents or method"
   bad_date        | "written must be a date, such as 2026-01-15"
   bad_term        | "term_months must be a whole number, 1 or more"
   late_expiry     | "the policy runs past the year 9999"
@@ -28,6 +29,9 @@ pub fn parse(text: Str) -> List<Policy> {
 
   // Each line after the header that isn't empty is one policy, whatever quotes the file has.
   claim if succeeds { result.size == text.lines().count(line => line != "") - 1 }
+
+  // There's no choice of column for any of a policy's values.
+  claim if succeeds { has_each_column_once(names_in(filled[0])) }
 
   // The policies are in order, and each is the one that its line spells.
   claim if succeeds {
@@ -82,6 +86,13 @@ spec fn names_in(header: [u8]) -> [[u8]] {
   csv.cells_of(header, ',').map(name => name.trim().lower_ascii())
 }
 
+spec fn has_each_column_once(names: [[u8]]) -> Bool {
+  names.count(name => name == "written") == 1
+    and names.count(name => name == "term_months") == 1
+    and names.count(name => name == "premium_cents") == 1
+    and names.count(name => name == "method") == 1
+}
+
 spec fn is_whole_row(line: [u8]) -> Bool {
   csv.is_record(line, ',', Int.max_value()) and not line.has('\r')
 }
@@ -89,12 +100,13 @@ spec fn is_whole_row(line: [u8]) -> Bool {
 fn read_names(header: Str, line: Size) -> List<Text> {
   proved require header != ""
   claim if succeeds { is_whole_row(header) and result == names_in(header) }
+  claim if succeeds { has_each_column_once(result) }
 
   names = read_cells(header, line).map(name => name.trim().lower_ascii())
-  named = names.filter(name => name != "")
-  if Set.of(named).size < named.size { fail csv.ParseError { line, kind: :duplicate_column } }
-  if not columns.all(name => names.has(name)) {
-    fail InvalidLine { line, problem: :missing_column }
+  for column in columns {
+    count = names.count(name => name == column)
+    if count == 0 { fail InvalidLine { line, problem: :missing_column } }
+    if count > 1 { fail InvalidLine { line, problem: :repeated_column } }
   }
 
   names

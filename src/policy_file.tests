@@ -45,7 +45,44 @@ expect parse("{header}2026-01-01,12,1,000,daily") fails csv.ParseError {
   kind: :wrong_cell_count,
 }
 
-expect parse("Written,{header}") fails csv.ParseError { kind: :duplicate_column, .. }
+test "a repeat of one of the four names is refused, even if the two columns agree" {
+  at = each(0..4)
+  var names: List<Text> = ["written", "term_months", "premium_cents", "method"]
+  var cells: List<Text> = ["2026-01-15", "12", "2400", "24ths"]
+  name = copy names[at]
+  value = copy cells[at]
+  position = each(0..=4)
+  names.insert(position, each(name, name.upper_ascii(), " {name} ", "\"{name}\""))
+  cells.insert(position, value)
+  text = "{names.join(",")}\n{cells.join(",")}\n"
+  expect parse(text) fails InvalidLine { line: 1, problem: :repeated_column }
+  expect parse("\n\n{text}") fails InvalidLine { line: 3, problem: :repeated_column }
+}
+
+// There are few of these, so that a generated header often repeats one. Each value would pass for a
+// policy's.
+table Ignored | heading: Str | value: Str {
+  lower       | "name"       | "999"
+  upper       | " Name"      | "daily"
+  unnamed     | ""           | "6"
+  longer      | "written_by" | "2025-03-01"
+  shorter     | "premium"    | "1"
+}
+
+test "ignored columns change nothing, wherever they are and whatever names they share" (
+  others: List<(Ignored, u8)>,
+) {
+  var names: List<Text> = ["written", "term_months", "premium_cents", "method"]
+  var cells: List<Text> = ["2026-01-15", "12", "2400", "24ths"]
+  for (other, place) in others {
+    at = place % (names.size + 1)
+    names.insert(at, other.heading)
+    cells.insert(at, other.value)
+  }
+
+  expect parse("{names.join(",")}\n{cells.join(",")}")
+    == [policy("2026-01-15", 12, 2400, :twenty_fourths)]
+}
 
 test "two identical lines are two policies" {
   line = "2026-01-15,12,100,daily\n"
