@@ -214,6 +214,7 @@ fn add_cells(edit picture: Drawing, reserves: Table, grid: Grid, largest: Cents)
 
   for index, row in reserves.rows {
     for column, cell in row.cells {
+      // The earlier rows are painted, and so is this one up to this column, apart from blanks.
       invariant fills_cells(picture.rectangles, reserves.rows[..index], grid)
       invariant every done in 0..column {
         row.cells[done] is none
