@@ -99,6 +99,57 @@ test "stray quotes stop the run, even around a short line and a mistyped date" w
   })
 }
 
+test "an address or a column name of two lines is refused, with its first line" with scenarios {
+  with_book(() => {
+    write_file(
+      "bad.csv",
+      """
+        written,term_months,premium_cents,method,address
+        2026-01-15,12,2400,24ths,Hull
+        2026-02-01,12,36500,daily,"1 High St
+        Leeds"
+        """,
+    )
+    expect run_command("bad.csv {quarter}")
+      == failure("bad.csv: line 3: a quoted value has to end on its own line")
+
+    write_file(
+      "bad.csv",
+      """
+        written,term_months,premium_cents,method,"broker
+        name"
+        2026-01-15,12,2400,24ths,Ames
+        """,
+    )
+    expect run_command("bad.csv {quarter}")
+      == failure("bad.csv: line 1: a quoted value has to end on its own line")
+  })
+}
+
+test "quoted values on one line are read, with CRLF endings and empty lines" with scenarios {
+  with_book(() => {
+    lines: List<Text> = [
+      "written,term_months,premium_cents,method,note",
+      `2026-01-15,12,36500,daily,"1 High St, Leeds"`,
+      "",
+      `2026-01-31,1,5000,rule of 78,"6"" pipe"`,
+      `2026-02-10,12,7800,"rule of 78",""`,
+    ]
+    write_file("quoted.csv", lines.join("\r\n") + "\r\n")
+    expect run_command("quoted.csv --from 2026-01 --to 2026-02 --out map.svg") == CommandResult {
+      stdout: """
+        Unearned premium at each month's end
+
+        Written  2026-01  2026-02
+        2026-01   348.00   320.00
+        2026-02        -    66.00
+        Reserve   348.00   386.00
+
+        """,
+    }
+  })
+}
+
 test "ignored columns may share a name, but the four that are read may not" with scenarios {
   with_book(() => {
     write_file(
