@@ -10,12 +10,34 @@ pub table Method | label: Str {
   rule_of_78     | "rule of 78"
 }
 
-pub data Policy { written: Date, term: Term, premium: Cents, method: Method }
-  where fits_calendar(written, term)
+pub data Policy {
+  written: Date,
+  term: Term,
+  premium: Cents,
+  method: Method,
+  cancelled: Date? = none,  // The first day without cover, if the policy was cancelled.
+}
+  where fits_calendar(written, term),
+    if cancelled is some(day) { can_cancel(written, term, day) } else { true }
 
 // Dates end with the year 9999, so a policy has to expire by then.
 pub fn fits_calendar(written: Date, term: Term) -> Bool {
   term <= (9999 - written.year) * 12 + 12 - written.month
+}
+
+// A policy may be cancelled on any day from its writing date to its expiry date, both included.
+pub fn can_cancel(written: Date, term: Term, day: Date) -> Bool {
+  claim result == (fits_calendar(written, term) and is_in_term(written, term, day))
+
+  written.plus_months(term) is some(expiry) and written <= day <= expiry
+}
+
+// The same rule, without working out the expiry date. A month that's too short needs no case of its
+// own, since all of its days are in the term.
+spec fn is_in_term(written: Date, term: Int, day: Date) -> Bool {
+  k = 12 * (day.year - written.year) + day.month - written.month
+  (k > 0 or (k == 0 and day.day >= written.day))
+    and (k < term or (k == term and day.day <= written.day))
 }
 
 // No cell or reserve is above the total of the premiums, so if that fits, none can overflow.
@@ -31,6 +53,10 @@ fn Policy.expiry(self) -> Date {
 
 // This is 0 in the writing month, and negative before it.
 pub fn Policy.age(self, month: YearMonth) -> Int { @written.year_month().months_until(month) }
+
+fn Policy.is_cancelled_by(self, month: YearMonth) -> Bool {
+  @cancelled is some(day) and day.year_month().months_until(month) >= 0
+}
 
 // The unearned share in README.md's table, as (left, whole). It calls none of this module's code,
 // so that a slip there can't change both.
@@ -111,14 +137,17 @@ pub fn Policy.unearned(self, month: YearMonth) -> Cents? {
   // Nothing is held once the term has run out.
   claim if @written.year_month().months_until(month) >= @term { result == 0 }
 
-  // The amount is the stated share of the premium to the nearest cent, with halves going up.
-  claim if result is some(amount) {
+  // Nor is anything held from the end of the month of cancellation on. Until then, the amount is
+  // the stated share of the premium to the nearest cent, with halves going up.
+  claim if @cancelled is some(day) and day <= month.last_day() {
+    result == 0
+  } else if result is some(amount) {
     (left, whole) = stated_share(self, month)
     -whole < 2 * (amount * whole - @premium * left) <= whole
   }
 
   if @age(month) < 0 { return none }
-  if @age(month) >= @term { return 0 }
+  if @age(month) >= @term or @is_cancelled_by(month) { return 0 }
   share = @unearned_share(month)
   @premium.mul_div(share.left, share.whole, :half_up) else panic("a share is less than the whole")
 }

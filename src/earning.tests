@@ -1,8 +1,12 @@
 pub fn month(text: Str) -> YearMonth { YearMonth.parse(text) else panic("not a month") }
 
+fn date(text: Str) -> Date { Date.parse(text) else panic("not a date") }
+
 pub fn policy(written: Str, term: Term, premium: Cents, method: Method) -> Policy {
-  Policy { written: Date.parse(written) else panic("not a date"), term, premium, method }
+  Policy { written: date(written), term, premium, method }
 }
+
+pub fn cancel(original: Policy, day: Str) -> Policy { Policy { ..original, cancelled: date(day) } }
 
 test "daily earning counts the days of cover after the month's end" {
   annual = policy("2026-01-15", 12, 36_500, :daily)
@@ -44,6 +48,15 @@ test "the largest premium and the longest term are exact" {
   expect largest.unearned(month("2026-01")) == 8_839_064_868_652_493_482
   longest = policy("0000-01-31", 119_999, 239_998, :twenty_fourths)
   expect longest.unearned(month("9999-11")) == 1
+}
+
+test "nothing is held from the end of the month of cancellation, and nothing changes before it" {
+  annual = policy("2026-01-15", 12, 36_500, each(Method.all))
+  cancelled = cancel(annual, each("2026-03-01", "2026-03-31"))
+  for valued in month("2025-12").through(month("2027-02")) {
+    expect cancelled.unearned(valued)
+      == if valued < month("2026-03") { annual.unearned(valued) } else { 0 }
+  }
 }
 
 type ShortTerm = Int where 1 <= it <= 40

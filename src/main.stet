@@ -12,10 +12,12 @@ import ./svg
 // Prints the unearned premium reserve by writing month and valuation month, and saves it as a
 // heatmap.
 data Options {
-  policies: cli.File,  // a CSV file with the columns written, term_months, premium_cents and method
-  first: YearMonth,    // the first valuation month
-  last: YearMonth,     // the last valuation month, for a range of at most 600 months
-  out: cli.File,       // where to save the heatmap, ending in .svg or .ppm
+  // a CSV file with the columns written, term_months, premium_cents, method,
+  // and optionally cancelled, which is empty or the first day without cover
+  policies: cli.File,
+  first: YearMonth,  // the first valuation month
+  last: YearMonth,   // the last valuation month, for a range of at most 600 months
+  out: cli.File,     // where to save the heatmap, ending in .svg or .ppm
 }
   where first <= last, "--from is after --to",
     first.months_until(last) < 600, "a range may have 600 valuation months at most"

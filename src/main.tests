@@ -19,6 +19,25 @@ const printed = """
 
   """
 
+const cancelled_book = """
+  written,term_months,premium_cents,method,cancelled
+  2026-01-15,12,36500,daily,2026-03-10
+  2026-01-31,12,240000,24ths,2026-04-02
+  2026-02-10,12,7800,rule of 78,2026-03-05
+  2026-02-01,12,73000,daily,
+
+  """
+
+const cancelled_printed = """
+  Unearned premium at each month's end
+
+  Written   2026-01   2026-02   2026-03  2026-04
+  2026-01  2,648.00  2,420.00  1,900.00     0.00
+  2026-02         -    740.00    612.00   552.00
+  Reserve  2,648.00  3,160.00  2,512.00   552.00
+
+  """
+
 const quarter = "--from 2026-01 --to 2026-03 --out map.svg"
 
 fn with_book(scene: fn()) {
@@ -250,5 +269,33 @@ test "a heatmap that can't be saved is a failure" with scenarios {
   with_book(() => {
     expect run_command("book.csv --from 2026-01 --to 2026-03 -o gone/map.svg")
       == failure("\"gone/map.svg\": no such file or folder")
+  })
+}
+
+test "a cancelled policy leaves the reserve at the end of its month" with scenarios {
+  with_book(() => {
+    write_file("cancelled.csv", cancelled_book)
+    expect run_command(
+      "cancelled.csv --from 2026-01 --to 2026-04 --out {each("map.ppm", "map.svg")}"
+    ) == CommandResult { stdout: cancelled_printed }
+  })
+}
+
+test "a wrong cancellation stops the run, whatever the range" with scenarios {
+  with_book(() => {
+    header = "written,term_months,premium_cents,method,cancelled"
+    outside = "cancelled must be from the writing date to the expiry date"
+    command = "bad.csv --from 2026-01 --to 2026-02 --out map.svg"
+    write_file(
+      "bad.csv",
+      "{header}\n2026-01-15,12,2400,24ths,\n2027-06-15,12,2400,24ths,2027-06-14\n",
+    )
+    expect run_command(command) == failure("bad.csv: line 3: {outside}")
+    write_file("bad.csv", "{header}\n2026-01-31,1,2400,24ths,2026-03-01\n")
+    expect run_command(command) == failure("bad.csv: line 2: {outside}")
+    write_file("bad.csv", "{header},Canceled\n2026-01-15,12,2400,24ths,,\n")
+    expect run_command(command)
+      == failure("bad.csv: line 1: the header has more than one column cancelled or canceled")
+    expect read_file("map.svg") is none
   })
 }

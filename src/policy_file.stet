@@ -8,11 +8,14 @@ const columns: List<Text> = ["written", "term_months", "premium_cents", "method"
 pub table Problem | message: LogLine {
   missing_column  | "the header needs the columns written, term_months, premium_cents and method"
   repeated_column | "the header repeats written, term_months, premium_cents or method"
+  two_cancelled   | "the header has more than one column cancelled or canceled"
   bad_date        | "written must be a date, such as 2026-01-15"
   bad_term        | "term_months must be a whole number, 1 or more"
   late_expiry     | "the policy runs past the year 9999"
   bad_premium     | "premium_cents must be a whole number of cents, from 0 to 2^63 - 1"
   bad_method      | "method must be daily, 24ths or rule of 78"
+  bad_cancelled   | "cancelled must be empty or a date, such as 2026-03-10"
+  outside_term    | "cancelled must be from the writing date to the expiry date"
   line_break      | "a quoted value has to end on its own line"
   total_too_high  | "the premiums add up to more than 2^63 - 1 cents"
 }
@@ -91,6 +94,7 @@ spec fn has_each_column_once(names: [[u8]]) -> Bool {
     and names.count(name => name == "term_months") == 1
     and names.count(name => name == "premium_cents") == 1
     and names.count(name => name == "method") == 1
+    and names.count(name => name == "cancelled" or name == "canceled") <= 1
 }
 
 spec fn is_whole_row(line: [u8]) -> Bool {
@@ -109,8 +113,14 @@ fn read_names(header: Str, line: Size) -> List<Text> {
     if count > 1 { fail InvalidLine { line, problem: :repeated_column } }
   }
 
+  if names.count(name => is_cancelled_column(name)) > 1 {
+    fail InvalidLine { line, problem: :two_cancelled }
+  }
+
   names
 }
+
+fn is_cancelled_column(name: Str) -> Bool { name == "cancelled" or name == "canceled" }
 
 // The CSV reader is given one line at a time, so that two stray quotes can't join lines into a row.
 fn read_cells(text: Str, line: Size) -> List<Text> {
@@ -138,6 +148,16 @@ spec fn spells(names: [[u8]], cells: [[u8]], policy: Policy) -> Bool {
       :twenty_fourths => "24ths"
       :rule_of_78 => "rule of 78"
     }
+    and spells_cancellation(cancelled_value(names, cells), policy.cancelled)
+}
+
+spec fn spells_cancellation(value: [u8], cancelled: Date?) -> Bool {
+  if cancelled is some(day) { time.parsed_date(value) == day } else { value == "" }
+}
+
+spec fn cancelled_value(names: [[u8]], cells: [[u8]]) -> [u8] {
+  at = names.find_where(name => name == "cancelled" or name == "canceled") else return []
+  if at < cells.size { cells[at].trim() } else { [] }
 }
 
 spec fn value_under(column: [u8], names: [[u8]], cells: [[u8]]) -> [u8] {
@@ -155,7 +175,21 @@ fn parse_row(names: [Text], cells: [Text]) -> Policy {
   cents = cell(names, cells, "premium_cents").to_int() else fail Problem.bad_premium
   premium = Cents.of(cents) else fail Problem.bad_premium
   method = parse_method(cell(names, cells, "method")) else fail Problem.bad_method
-  Policy { written, term, premium, method }
+  cancelled = parse_cancelled(names, cells)
+  if cancelled is some(day) and not earning.can_cancel(written, term, day) {
+    fail Problem.outside_term
+  }
+
+  Policy { written, term, premium, method, cancelled }
+}
+
+fn parse_cancelled(names: [Text], cells: [Text]) -> Date? {
+  claim if succeeds { spells_cancellation(cancelled_value(names, cells), result) }
+
+  at = try names.find_where(name => is_cancelled_column(name))
+  value = cells[at].trim()
+  if value.is_empty() { return none }
+  Date.parse(value) else fail Problem.bad_cancelled
 }
 
 fn cell(names: [Text], cells: [Text], column: Str) -> Str {

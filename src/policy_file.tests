@@ -1,10 +1,13 @@
-import ./earning { policy }
+import ./earning { cancel, policy }
 
 const header = "written,term_months,premium_cents,method\n"
+const long_header = "written,term_months,premium_cents,method,cancelled\n"
 
 test "any policy that's written out reads back the same" (original: Policy) {
   row = "{original.written},{original.term},{original.premium},{original.method.label}"
-  expect parse("{header}{row}") == [original]
+  expect parse("{header}{row}") == [Policy { ..original, cancelled: none }]
+  cancelled = original.cancelled.map(day => "{day}") else ""
+  expect parse("{long_header}{row},{cancelled}") == [original]
 }
 
 test "a spreadsheet's export is read, with its other columns and in any order" {
@@ -59,14 +62,61 @@ test "a repeat of one of the four names is refused, even if the two columns agre
   expect parse("\n\n{text}") fails InvalidLine { line: 3, problem: :repeated_column }
 }
 
+test "the column of cancellations has either spelling, in any case, and may be blank" {
+  name = each("cancelled", "canceled", " Canceled ", "\"CANCELLED\"")
+  blank = each("", "  ", "\"\"")
+  annual = policy("2026-01-15", 12, 100, :daily)
+  expect parse(
+    "{name},{header} 2026-03-10 ,2026-01-15,12,100,daily\n{blank},2026-01-15,12,100,daily"
+  ) == [cancel(annual, "2026-03-10"), annual]
+}
+
+test "a header with two columns of cancellations is refused, in either spelling" {
+  text = "{each("cancelled", "canceled")},{header.trim()},{each("cancelled", " Canceled")}\n"
+  expect parse(text) fails InvalidLine { line: 1, problem: :two_cancelled }
+  expect parse("\n{text},2026-01-15,12,100,daily,") fails InvalidLine {
+    line: 2,
+    problem: :two_cancelled,
+  }
+}
+
+test "a cancellation that isn't a date is refused" {
+  value = each("no", "0", "2026-03", "2026-02-29", "10/03/2026")
+  expect parse("{long_header}\n2026-01-15,12,100,daily,{value}") fails InvalidLine {
+    line: 3,
+    problem: :bad_cancelled,
+  }
+}
+
+table Cover   | written: Str | term: Term | day_before: Str | expiry: Str  | day_after: Str {
+  annual      | "2026-01-15" | 12         | "2026-01-14"    | "2027-01-15" | "2027-01-16"
+  from_first  | "2026-01-01" | 1          | "2025-12-31"    | "2026-02-01" | "2026-02-02"
+  short_month | "2026-01-31" | 1          | "2026-01-30"    | "2026-02-28" | "2026-03-01"
+  leap_year   | "2028-01-31" | 1          | "2028-01-30"    | "2028-02-29" | "2028-03-01"
+}
+
+test "a cancellation may be from the writing date to the expiry date, and no further" {
+  cover = each(Cover.all)
+  method = each(Method.all)
+  start = "{long_header}{cover.written},{cover.term},100,{method.label}"
+  for day in [cover.written, cover.expiry] {
+    expect parse("{start},{day}") == [cancel(policy(cover.written, cover.term, 100, method), day)]
+  }
+
+  for day in [cover.day_before, cover.day_after] {
+    expect parse("{start},{day}") fails InvalidLine { line: 2, problem: :outside_term }
+  }
+}
+
 // There are few of these, so that a generated header often repeats one. Each value would pass for a
 // policy's.
-table Ignored | heading: Str | value: Str {
-  lower       | "name"       | "999"
-  upper       | " Name"      | "daily"
-  unnamed     | ""           | "6"
-  longer      | "written_by" | "2025-03-01"
-  shorter     | "premium"    | "1"
+table Ignored | heading: Str   | value: Str {
+  lower       | "name"         | "999"
+  upper       | " Name"        | "daily"
+  unnamed     | ""             | "6"
+  longer      | "written_by"   | "2025-03-01"
+  shorter     | "premium"      | "1"
+  requested   | "cancelled_on" | "2026-03-01"
 }
 
 test "ignored columns change nothing, wherever they are and whatever names they share" (

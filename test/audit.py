@@ -6,11 +6,12 @@ import random
 import re
 import subprocess
 from collections import Counter, namedtuple
-from datetime import date
+from datetime import date, timedelta
 from itertools import product
 from xml.etree import ElementTree
 
 SVG = "{http://www.w3.org/2000/svg}"
+Policy = namedtuple("Policy", "written term premium method cancelled", defaults=[None])
 Box = namedtuple("Box", "x y width height color")
 Label = namedtuple("Label", "x y text anchor dot is_turned color")
 
@@ -38,11 +39,17 @@ def day_in(month, day):
     return date(year, index + 1, min(day, calendar.monthrange(year, index + 1)[1]))
 
 
+def expiry(policy):
+    return day_in(month_number(str(policy.written)) + policy.term, policy.written.day)
+
+
 def unearned(policy, month):
-    written, term, premium, method = policy
+    written, term, premium, method, cancelled = policy
     start = month_number(str(written))
+    if cancelled and cancelled <= day_in(month, 31):
+        return 0
     if method == "daily":
-        whole = (day_in(start + term, written.day) - written).days
+        whole = (expiry(policy) - written).days
         earned = (day_in(month, 31) - written).days + 1
     elif method == "24ths":
         whole, earned = 2 * term, 2 * (month - start) + 1
@@ -54,7 +61,7 @@ def unearned(policy, month):
 
 def random_book(count, first_year, years):
     return [
-        (
+        Policy(
             day_in(first_year * 12 + random.randrange(12 * years), random.randint(1, 31)),
             random.choice([1, 3, 6, 12, 12, 36]),
             random.randrange(10_000_000),
@@ -62,6 +69,17 @@ def random_book(count, first_year, years):
         )
         for _ in range(count)
     ]
+
+
+def with_cancellations(book):
+    """Cancels half of the policies, many of them on the first or last day that's allowed."""
+
+    def cancel(policy):
+        days = (expiry(policy) - policy.written).days
+        after = random.choice([0, 1, days - 1, days] + [random.randint(0, days)] * 4)
+        return policy._replace(cancelled=policy.written + timedelta(after))
+
+    return [cancel(policy) if random.random() < 0.5 else policy for policy in book]
 
 
 def cents(text):
@@ -75,8 +93,12 @@ def cents(text):
 def run(policies, first, last, out):
     """Returns the printed months, rows and totals, having checked that each column adds up."""
     with open("book.csv", "w") as book:
-        book.write("written,term_months,premium_cents,method\n")
-        book.writelines("%s,%d,%d,%s\n" % policy for policy in policies)
+        if any(policy.cancelled for policy in policies):
+            book.write("written,term_months,premium_cents,method,cancelled\n")
+            book.writelines("%s,%d,%d,%s,%s\n" % (*it[:4], it.cancelled or "") for it in policies)
+        else:
+            book.write("written,term_months,premium_cents,method\n")
+            book.writelines("%s,%d,%d,%s\n" % policy[:4] for policy in policies)
     command = [os.environ["PROGRAM"], "book.csv", "--from", first, "--to", last, "--out", out]
     printed = subprocess.run(command, check=True, stdout=subprocess.PIPE, text=True).stdout
     header, *body, footer = [line.split() for line in printed.splitlines()[2:]]
@@ -231,13 +253,15 @@ random.seed(78)
 for book, first, last in [
     (random_book(3000, 2023, 6), "2027-06", "2028-05"),
     (random_book(3000, 2023, 6), "2024-01", "2031-12"),
-    ([(date(2026, 1, 31), 13, 2**63 - 1, "daily")], "2025-12", "2027-03"),
+    ([Policy(date(2026, 1, 31), 13, 2**63 - 1, "daily")], "2025-12", "2027-03"),
     # Every line three times over, with the most columns that show amounts and then one more.
     (sorted(random_book(40, 2026, 1) * 3), "2026-01", "2027-06"),
     (sorted(random_book(40, 2026, 1) * 3), "2026-01", "2027-07"),
     # Fewer cents than the legend has slices, and then nothing at all.
-    ([(date(2028, 2, 29), 12, 3, "rule of 78")], "2028-01", "2029-02"),
+    ([Policy(date(2028, 2, 29), 12, 3, "rule of 78")], "2028-01", "2029-02"),
     ([], "2026-01", "2026-01"),
+    (with_cancellations(random_book(3000, 2023, 6)), "2027-06", "2028-05"),
+    (with_cancellations(random_book(40, 2026, 1)), "2025-12", "2030-01"),
 ]:
     months, rows, totals = run(book, first, last, "map.svg")
     assert run(book, first, last, "map.ppm") == (months, rows, totals)
