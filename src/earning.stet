@@ -15,7 +15,10 @@ pub data Policy {
   term: Term,
   premium: Cents,
   method: Method,
-  cancelled: Date? = none,  // The first day without cover, if the policy was cancelled.
+
+  // The first day without cover. It's behind a pointer because most policies have none, and the
+  // time to add up a large book goes by the size of a Policy.
+  cancelled: Frozen<Date>? = none,
 }
   where fits_calendar(written, term),
     if cancelled is some(day) { can_cancel(written, term, day) } else { true }

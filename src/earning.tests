@@ -6,7 +6,9 @@ pub fn policy(written: Str, term: Term, premium: Cents, method: Method) -> Polic
   Policy { written: date(written), term, premium, method }
 }
 
-pub fn cancel(original: Policy, day: Str) -> Policy { Policy { ..original, cancelled: date(day) } }
+pub fn cancel(original: Policy, day: Str) -> Policy {
+  Policy { ..original, cancelled: Frozen.of(date(day)) }
+}
 
 test "daily earning counts the days of cover after the month's end" {
   annual = policy("2026-01-15", 12, 36_500, :daily)

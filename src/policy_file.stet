@@ -180,7 +180,7 @@ fn parse_row(names: [Text], cells: [Text]) -> Policy {
     fail Problem.outside_term
   }
 
-  Policy { written, term, premium, method, cancelled }
+  Policy { written, term, premium, method, cancelled: cancelled.map(day => Frozen.of(day)) }
 }
 
 fn parse_cancelled(names: [Text], cells: [Text]) -> Date? {
