@@ -1,4 +1,5 @@
-// How much of one policy's premium is still unearned at the end of a month.
+// How much of one policy's premium is still unearned at the end of a month, and how much is
+// returned if it's cancelled.
 import time { Date, YearMonth }
 
 pub type Cents = Int where it >= 0
@@ -89,7 +90,7 @@ spec fn day_of_month(year: Int, month: Int, day: Int) -> Int {
   time.day_number(year, month, min(day, time.month_length(year, month)))
 }
 
-// The fraction of a premium that's unearned.
+// The fraction of a premium that's unearned, or that's returned.
 data Share { left: Int, whole: Int }
 
 fn Policy.unearned_share(self, month: YearMonth) -> Share {
@@ -170,4 +171,84 @@ proof fn share_never_rises(policy: Policy, earlier: YearMonth, later: YearMonth)
   require 0 <= policy.age(earlier) <= policy.age(later) < policy.term
   claim policy.unearned_share(later).whole == policy.unearned_share(earlier).whole
   claim policy.unearned_share(later).left <= policy.unearned_share(earlier).left
+}
+
+// The returned share in README.md's table, as (left, whole). Like stated_share, it calls none of
+// this module's code.
+spec fn stated_return(policy: Policy, cancelled: Date) -> (Int, Int) {
+  opaque
+  written = policy.written
+  n = policy.term
+  k = 12 * (cancelled.year - written.year) + cancelled.month - written.month
+  match policy.method {
+    :daily => {
+      months = 12 * written.year + written.month - 1 + n
+      expiry = day_of_month(months / 12, months % 12 + 1, written.day)
+      (
+        expiry - day_of_month(cancelled.year, cancelled.month, cancelled.day),
+        expiry - day_of_month(written.year, written.month, written.day),
+      )
+    }
+    :twenty_fourths => (n - k, n)
+    :rule_of_78 => {
+      r = max(n - k - 1, 0)
+      (r * (r + 1), n * (n + 1))
+    }
+  }
+}
+
+fn Policy.returned_share(self, cancelled: Date) -> Share {
+  require can_cancel(@written, @term, cancelled)
+  claim 0 <= result.left <= result.whole and result.whole > 0
+  claim stated_return(self, cancelled)
+    == if @method is :rule_of_78 {
+      (2 * result.left, 2 * result.whole)
+    } else {
+      (result.left, result.whole)
+    }
+
+  age = @age(cancelled.year_month())
+  match @method {
+    :daily => {
+      expiry = @expiry()
+      Share {
+        left: time.days_between(cancelled, expiry),
+        whole: time.days_between(@written, expiry),
+      }
+    }
+
+    // Cover is taken to stop in the middle of a month, as it started.
+    :twenty_fourths => Share { left: @term - age, whole: @term }
+
+    // The month of cancellation is earned whole.
+    :rule_of_78 => Share {
+      left: sum_of_digits(max(@term - age - 1, 0)),
+      whole: sum_of_digits(@term),
+    }
+  }
+}
+
+// The premium that's returned in this month, which is zero unless it's the month of cancellation.
+pub fn Policy.returned(self, month: YearMonth) -> Cents {
+  claim never panics
+  claim result <= @premium
+
+  // It's the whole premium on the writing date. On any other day, it's the stated share to the
+  // nearest cent, with halves going up.
+  claim if @cancelled is some(day) and day.year == month.year and day.month == month.month {
+    (left, whole) = stated_return(self, day.value)
+    if day.value == @written {
+      result == @premium
+    } else {
+      -whole < 2 * (result * whole - @premium * left) <= whole
+    }
+  } else {
+    result == 0
+  }
+
+  day = @cancelled else return 0
+  if day.year_month() != month { return 0 }
+  if day.value == @written { return @premium }
+  share = @returned_share(day.value)
+  @premium.mul_div(share.left, share.whole, :half_up) else panic("a share is at most the whole")
 }

@@ -61,6 +61,51 @@ test "nothing is held from the end of the month of cancellation, and nothing cha
   }
 }
 
+// What's returned on that day, having checked that nothing is returned in any month around it.
+fn return_on(day: Str, original: Policy) -> Cents {
+  cancelled = cancel(original, day)
+  own_month = date(day).year_month()
+  for other in month("2025-12").through(month("2027-02")) {
+    expect original.returned(other) == 0
+    expect other == own_month or cancelled.returned(other) == 0
+  }
+
+  cancelled.returned(own_month)
+}
+
+test "daily earning returns the days from the cancellation to the expiry" {
+  annual = policy("2026-01-15", 12, 36_500, :daily)
+  expect return_on("2026-01-16", annual) == 36_400
+  expect return_on("2026-03-10", annual) == 31_100
+  expect return_on("2027-01-14", annual) == 100
+  expect return_on("2026-02-27", policy("2026-01-31", 1, 2_800, :daily)) == 100
+}
+
+test "24ths returns whole months, whatever the day" {
+  annual = policy("2026-01-15", 12, 2_400, :twenty_fourths)
+  expect return_on("2026-01-31", annual) == 2_400
+  expect return_on(each("2026-04-01", "2026-04-30"), annual) == 1_800
+  expect return_on("2027-01-01", annual) == 0
+}
+
+test "the rule of 78 earns the month of cancellation whole" {
+  annual = policy("2026-01-15", 12, 7_800, :rule_of_78)
+  expect return_on("2026-01-16", annual) == 6_600
+  expect return_on(each("2026-02-01", "2026-02-28"), annual) == 5_500
+  expect return_on(each("2026-12-01", "2027-01-01"), annual) == 0
+}
+
+test "all is returned on the writing date, and nothing on the expiry date" {
+  premium = each(0, 7_801, Int.max_value())
+  annual = policy("2026-01-15", 12, premium, each(Method.all))
+  expect return_on("2026-01-15", annual) == premium
+  expect return_on("2027-01-15", annual) == 0
+}
+
+test "half a cent of a return rounds up" {
+  expect return_on("2026-02-10", policy("2026-01-10", 2, 101, :twenty_fourths)) == 51
+}
+
 type ShortTerm = Int where 1 <= it <= 40
 type DayOffset = Int where 0 <= it <= 1500
 type MonthOffset = Int where 0 <= it <= 45
