@@ -28,13 +28,13 @@ spec fn Row.amount(self, column: Int) -> Int {
 }
 
 // What a policy adds to a month's reserve.
-fn held(policy: Policy, month: YearMonth) -> Int {
+pub fn held(policy: Policy, month: YearMonth) -> Int {
   claim if policy.unearned(month) is some(amount) { result == amount } else { result == 0 }
 
   policy.unearned(month) else 0
 }
 
-fn reserve(policies: [Policy], month: YearMonth) -> Cents {
+pub fn reserve(policies: [Policy], month: YearMonth) -> Cents {
   proved require total_fits(policies)
   claim never panics
   claim result == policies.sum(policy => held(policy, month))

@@ -1,0 +1,131 @@
+// The roll-forward: why the reserve moved in each valuation month.
+import time { YearMonth }
+import ./earning { Cents, Policy, total_fits }
+import ./reserve { Table, held }
+
+// The movement of the reserve in one month, or over the whole range.
+pub data Column { opening: Cents, written: Cents, earned: Cents, returned: Cents, closing: Cents }
+
+spec fn Column.balances(self) -> Bool { @opening + @written - @earned - @returned == @closing }
+
+pub type RollForward {
+  pub readonly months: List<YearMonth>,
+  pub readonly columns: List<Column>,
+  pub readonly total: Column,
+}
+  claim @columns.size == @months.size and @columns.size > 0
+
+  // Every column balances to the cent, and each month opens as the one before it closed.
+  claim @total.balances() and every column in @columns { column.balances() }
+  claim every at in 1..@columns.size { @columns[at].opening == @columns[at - 1].closing }
+
+  // The total has the first opening, the sums of the next three lines, and the last closing.
+  claim @total.opening == @columns[0].opening
+    and @total.written == @columns.sum(column => column.written)
+    and @total.earned == @columns.sum(column => column.earned)
+    and @total.returned == @columns.sum(column => column.returned)
+    and @total.closing == @columns[@columns.size - 1].closing
+
+// What a policy adds to the reserve at the end of the month before.
+spec fn opening_of(policy: Policy, month: YearMonth) -> Int {
+  if month.plus_months(-1) is some(previous) { held(policy, previous) } else { 0 }
+}
+
+fn written_of(policy: Policy, month: YearMonth) -> Cents {
+  claim result == if policy.written.year_month() == month { policy.premium } else { 0 }
+
+  if policy.age(month) == 0 { policy.premium } else { 0 }
+}
+
+// Whatever a policy no longer holds, and didn't return, it has earned.
+spec fn earned_of(policy: Policy, month: YearMonth) -> Int {
+  opening_of(policy, month)
+    + written_of(policy, month)
+    - policy.returned(month)
+    - held(policy, month)
+}
+
+// True if each line is the sum of the per-policy amounts for that month.
+spec fn is_column_of(column: Column, policies: [Policy], month: YearMonth) -> Bool {
+  column.opening == policies.sum(policy => opening_of(policy, month))
+    and column.written == policies.sum(policy => written_of(policy, month))
+    and column.earned == policies.sum(policy => earned_of(policy, month))
+    and column.returned == policies.sum(policy => policy.returned(month))
+    and column.closing == policies.sum(policy => held(policy, month))
+}
+
+spec fn are_consecutive(months: [YearMonth]) -> Bool {
+  months.size > 0 and every at, month in months { months[0].months_until(month) == at }
+}
+
+fn opening_reserve(policies: [Policy], month: YearMonth) -> Cents {
+  proved require total_fits(policies)
+  claim never panics
+  claim result == policies.sum(policy => opening_of(policy, month))
+
+  // Nothing can have been written before the calendar's first month.
+  previous = month.plus_months(-1) else return 0
+  reserve.reserve(policies, previous)
+}
+
+fn month_column(policies: [Policy], month: YearMonth, opening: Cents, closing: Cents) -> Column {
+  proved require total_fits(policies)
+  proved require opening == policies.sum(policy => opening_of(policy, month))
+  proved require closing == policies.sum(policy => held(policy, month))
+  claim never panics
+  claim is_column_of(result, policies, month) and result.balances()
+
+  written = policies.sum(policy => written_of(policy, month))
+  returned = policies.sum(policy => policy.returned(month))
+  Column { opening, written, earned: opening + written - returned - closing, returned, closing }
+}
+
+// Explains the booked reserves in a table that was made from these policies.
+pub fn explain(policies: [Policy], booked: Table) -> RollForward {
+  proved require total_fits(policies) and are_consecutive(booked.months)
+  proved require every at, month in booked.months {
+    booked.reserves[at] == policies.sum(policy => held(policy, month))
+  }
+
+  claim never panics
+  claim result.months == booked.months
+  claim every at, column in result.columns {
+    is_column_of(column, policies, booked.months[at]) and column.closing == booked.reserves[at]
+  }
+
+  opening = opening_reserve(policies, booked.months[0])
+  var total = Column { opening, written: 0, earned: 0, returned: 0, closing: opening }
+  var columns = List<Column>()
+  for at, month in booked.months {
+    column = month_column(policies, month, total.closing, booked.reserves[at])
+    total.written += column.written
+    total.earned += column.earned
+    total.returned += column.returned
+    total.closing = column.closing
+    columns.push(column)
+  }
+
+  RollForward { months: booked.months, columns, total }
+}
+
+pub proof fn nothing_is_negative(policy: Policy, month: YearMonth) {
+  claim earned_of(policy, month) >= 0 and policy.returned(month) >= 0
+}
+
+// Over any run of months from its writing to its expiry, a policy earns or returns all its premium.
+pub proof fn life_adds_up(policy: Policy, months: [YearMonth]) {
+  require are_consecutive(months)
+  require policy.age(months[0]) <= 0 and policy.age(months[months.size - 1]) >= policy.term
+  claim months.sum(month => earned_of(policy, month) + policy.returned(month)) == policy.premium
+}
+
+pub proof fn cancelling_leaves_the_past(policy: Policy, month: YearMonth) {
+  require policy.cancelled is some(day) and month < day.year_month()
+
+  spec in_force = Policy { ..policy, cancelled: none }
+  claim policy.unearned(month) == in_force.unearned(month)
+    and opening_of(policy, month) == opening_of(in_force, month)
+    and written_of(policy, month) == written_of(in_force, month)
+    and earned_of(policy, month) == earned_of(in_force, month)
+    and policy.returned(month) == in_force.returned(month)
+}

@@ -1,0 +1,71 @@
+import ./earning { Method, cancel, month, policy }
+
+fn explained(policies: [Policy], first: Str, last: Str) -> RollForward {
+  explain(policies, reserve.tabulate(policies, month(first).through(month(last))))
+}
+
+test "a policy counts even if it's written before the range, or has no row" {
+  policies = [
+    policy("2025-01-20", 12, 2_400, :twenty_fourths),
+    cancel(policy("2026-02-10", 12, 7_800, :rule_of_78), "2026-02-11"),
+    policy("2026-03-01", 12, 99_900, :daily),
+  ]
+  rolled = explained(policies, "2026-01", "2026-02")
+  expect rolled.columns == [
+    Column { opening: 100, written: 0, earned: 100, returned: 0, closing: 0 },
+    Column { opening: 0, written: 7_800, earned: 1_200, returned: 6_600, closing: 0 },
+  ]
+  expect rolled.total
+    == Column { opening: 100, written: 7_800, earned: 1_300, returned: 6_600, closing: 0 }
+}
+
+test "the calendar's first month opens at zero" {
+  expect explained([policy("0000-01-01", 12, 2_400, :twenty_fourths)], "0000-01", "0000-01").total
+    == Column { opening: 0, written: 2_400, earned: 100, returned: 0, closing: 2_300 }
+}
+
+test "premiums that add up to 2^63 - 1 cents are exact, up to the calendar's last month" {
+  most = Int.max_value() - 1
+  policies = [
+    cancel(policy("9999-10-31", 2, most, :twenty_fourths), "9999-11-30"),
+    policy("9999-11-01", 1, 1, :daily),
+  ]
+  expect explained(policies, "9999-10", "9999-12").total == Column {
+    opening: 0,
+    written: most + 1,
+    earned: most / 2 + 1,
+    returned: most / 2,
+    closing: 0,
+  }
+}
+
+type Day = Int where 0 <= it <= 364
+type ShortTerm = Int where 1 <= it <= 14
+
+test "a policy earns or returns all its premium, and a cancellation leaves earlier months alone" (
+  day: Day,
+  term: ShortTerm,
+  cents: u32,
+  method: Method,
+  days_covered: u16,
+) {
+  written = month("2027-01").first_day().plus_days(day) else panic("in range")
+  cover = written.through(written.plus_months(term) else panic("in range"))
+  stopped = cover[days_covered % cover.size]
+
+  // Rounding matters most when there are fewer cents than months.
+  premium = each(cents, cents % 8)
+  in_force = Policy { written, term, premium, method }
+  whole_term = explained([in_force], "2026-12", "2029-03")
+  cut_short = explained([cancel(in_force, "{stopped}")], "2026-12", "2029-03")
+
+  expect whole_term.total
+    == Column { opening: 0, written: premium, earned: premium, returned: 0, closing: 0 }
+  expect cut_short.total.earned + cut_short.total.returned == premium
+  at = month("2026-12").months_until(stopped.year_month())
+  expect cut_short.columns[..at] == whole_term.columns[..at]
+  expect cut_short.columns[at].returned == cut_short.total.returned
+  for column in cut_short.columns[at + 1..] {
+    expect column == Column { opening: 0, written: 0, earned: 0, returned: 0, closing: 0 }
+  }
+}
