@@ -7,6 +7,7 @@ import ./policy_file
 import ./ppm
 import ./report
 import ./reserve { Table }
+import ./roll_forward
 import ./svg
 
 // Prints the unearned premium reserve by writing month and valuation month, and saves it as a
@@ -15,9 +16,10 @@ data Options {
   // a CSV file with the columns written, term_months, premium_cents, method,
   // and optionally cancelled, which is empty or the first day without cover
   policies: cli.File,
-  first: YearMonth,  // the first valuation month
-  last: YearMonth,   // the last valuation month, for a range of at most 600 months
-  out: cli.File,     // where to save the heatmap, ending in .svg or .ppm
+  first: YearMonth,    // the first valuation month
+  last: YearMonth,     // the last valuation month, for a range of at most 600 months
+  out: cli.File,       // where to save the heatmap, ending in .svg or .ppm
+  roll_forward: Bool,  // also print the premium written, earned and returned in each month
 }
   where first <= last, "--from is after --to",
     first.months_until(last) < 600, "a range may have 600 valuation months at most"
@@ -68,8 +70,25 @@ fn main() -> u8 {
     last reserve.tabulate returned made and identical(made, shown)
   }
 
-  claim before report.render(shown) {
+  claim before report.render(shown, _) {
     last reserve.tabulate returned made and identical(made, shown)
+  }
+
+  // The roll-forward is printed just when it's asked for, and explains that table by its policies.
+  claim before roll_forward.explain(policies, booked) {
+    last reserve.tabulate(given, _) returned made and given == policies and identical(made, booked)
+  }
+
+  claim before report.render(_, movements) {
+    any cli.read<Options>(_, _, _, _, _) returned options {
+      options.roll_forward == (movements is not none)
+    }
+  }
+
+  claim before report.render(_, movements) {
+    if movements is some(shown) {
+      last roll_forward.explain returned made and identical(made, shown)
+    }
   }
 
   claim before io.save_with { heatmap.draw returned _ }
@@ -103,10 +122,11 @@ fn main() -> u8 {
   }
 
   reserves = reserve.tabulate(policies, options.first.through(options.last))
+  movements = if options.roll_forward { roll_forward.explain(policies, reserves) } else { none }
 
   // Saving comes first, since a reader such as `head` ends the program by closing the pipe.
   save_heatmap(reserves, format, options.out.path()) catch e { return io_error(e) }
-  io.write_stdout(report.render(reserves)) catch e { return io_error(e) }
+  io.write_stdout(report.render(reserves, movements)) catch e { return io_error(e) }
   0
 }
 
