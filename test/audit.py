@@ -1,6 +1,7 @@
 #!/usr/bin/env python3
 """Audits what the built program prints and saves, from nothing but the policies that it's given."""
 import calendar
+import filecmp
 import os
 import random
 import re
@@ -57,6 +58,31 @@ def unearned(policy, month):
         weights = range(term, 0, -1)
         whole, earned = sum(weights), sum(weights[: month - start + 1])
     return (2 * premium * max(whole - earned, 0) + whole) // (2 * whole)
+
+
+def refund(policy):
+    written, term, premium, method, cancelled = policy
+    age = month_number(str(cancelled)) - month_number(str(written))
+    if cancelled == written:
+        return premium
+    if method == "daily":
+        whole, earned = (expiry(policy) - written).days, (cancelled - written).days
+    elif method == "24ths":
+        whole, earned = term, age
+    else:
+        weights = range(term, 0, -1)
+        whole, earned = sum(weights), sum(weights[: age + 1])
+    return (2 * premium * (whole - earned) + whole) // (2 * whole)
+
+
+def to_date(policy, month):
+    """Returns what's been written, earned and returned by the month's end, and what's still held."""
+    if month < month_number(str(policy.written)):
+        return 0, 0, 0, 0
+    if policy.cancelled and month >= month_number(str(policy.cancelled)):
+        return policy.premium, policy.premium - refund(policy), refund(policy), 0
+    held = unearned(policy, month)
+    return policy.premium, policy.premium - held, 0, held
 
 
 def random_book(count, first_year, years):
@@ -120,6 +146,31 @@ def audit_amounts(policies, months, rows):
             if month >= start:
                 row[at] += unearned(policy, month)
     assert list(rows.items()) == sorted(item for item in expected.items() if any(item[1]))
+
+
+def audit_roll_forward(policies, first, last):
+    """Works each column out from the amounts to date at its two ends, for the book last run."""
+    command = [os.environ["PROGRAM"], "book.csv", "--from", first, "--to", last, "--out"]
+    plain = subprocess.check_output(command + ["plain.svg"], text=True)
+    printed = subprocess.check_output(command + ["rolled.svg", "--roll-forward"], text=True)
+    assert filecmp.cmp("plain.svg", "rolled.svg", shallow=False)
+    before, table = printed.split("\nRoll-forward of the reserve\n\n")
+    assert before == plain
+
+    header, *body = [line.split() for line in table.splitlines()]
+    assert header == ["Month", *plain.splitlines()[2].split()[1:], "Total"]
+    assert [line[0] for line in body] == ["Opening", "Written", "Earned", "Returned", "Closing"]
+    assert body[-1][1:-1] == plain.splitlines()[-1].split()[1:]
+
+    ends = [
+        [sum(line) for line in zip((0, 0, 0, 0), *(to_date(policy, month) for policy in policies))]
+        for month in range(month_number(first) - 1, month_number(last) + 1)
+    ]
+    expected = [
+        (start[3], end[0] - start[0], end[1] - start[1], end[2] - start[2], end[3])
+        for start, end in [*zip(ends, ends[1:]), (ends[0], ends[-1])]
+    ]
+    assert list(zip(*(map(cents, line[1:]) for line in body))) == expected
 
 
 def read_svg():
@@ -266,6 +317,7 @@ for book, first, last in [
     months, rows, totals = run(book, first, last, "map.svg")
     assert run(book, first, last, "map.ppm") == (months, rows, totals)
     audit_amounts(book, months, rows)
+    audit_roll_forward(book, first, last)
     size, boxes, labels = read_svg()
     audit_heatmap(boxes, labels, months, rows, totals)
     audit_ppm(size, boxes, labels)
@@ -279,7 +331,14 @@ for book, first, last in [
     (random_book(30, 1, 49), "0000-01", "0049-12"),
     (random_book(30, 2026, 50), "2026-07", "2076-06"),
     (random_book(30, 9950, 46), "9950-01", "9999-12"),
+    (with_cancellations(random_book(30, 9950, 46)), "9950-01", "9999-12"),
 ]:
     months, rows, totals = run(book, first, last, "map.svg")
     assert run(book, first, last, "map.ppm") == (months, rows, totals)
     audit_amounts(book, months, rows)
+    audit_roll_forward(book, first, last)
+
+# The roll-forward of a large book with cancellations.
+book = with_cancellations(random_book(100_000, 2024, 3))
+run(book, "2026-01", "2026-03", "map.svg")
+audit_roll_forward(book, "2026-01", "2026-03")
