@@ -75,9 +75,45 @@ fn month_column(policies: [Policy], month: YearMonth, opening: Cents, closing: C
   claim never panics
   claim is_column_of(result, policies, month) and result.balances()
 
-  written = policies.sum(policy => written_of(policy, month))
-  returned = policies.sum(policy => policy.returned(month))
+  written = add_up(policies, policy => written_of(policy, month))
+  returned = add_up(policies, policy => policy.returned(month))
+
+  proof parts_fit(policies, policy => opening_of(policy, month) + written_of(policy, month))
+  prove every policy in policies { earned_of(policy, month) >= 0 } by {
+    nothing_is_negative(policy, month)
+  }
+
+  prove policies.sum(policy => earned_of(policy, month)) >= 0
+  prove opening + written - returned - closing == policies.sum(policy => earned_of(policy, month))
   Column { opening, written, earned: opening + written - returned - closing, returned, closing }
+}
+
+fn add_up(policies: [Policy], part_of: fn(Policy) -> Int) -> Cents {
+  proved require total_fits(policies)
+  proved require every policy in policies { 0 <= part_of(policy) <= policy.premium }
+  claim result == policies.sum(part_of)
+
+  proof parts_fit(policies, part_of)
+  policies.sum(part_of)
+}
+
+// A sum of parts of the premiums can't overflow at any point on the way.
+proof fn parts_fit(policies: [Policy], part_of: fn(Policy) -> Int) {
+  require total_fits(policies)
+  require every policy in policies { 0 <= part_of(policy) <= policy.premium }
+  claim policies.sum(part_of) <= Int.max_value()
+  claim every count in 0..=policies.size {
+    0 <= policies[..count].sum(part_of) <= Int.max_value()
+  } by {
+    sum_le(policies[..count], part_of, policy => policy.premium)
+    sum_join(policies[..count], policies[count..], policy => policy.premium)
+  }
+}
+
+// What a policy brings to the first `count` months: its opening amount, or else its premium if it's
+// written in one of them.
+spec fn brought_in(policy: Policy, first: YearMonth, count: Int) -> Int {
+  opening_of(policy, first) + if 0 <= -policy.age(first) < count { policy.premium } else { 0 }
 }
 
 // Explains the booked reserves in a table that was made from these policies.
@@ -93,11 +129,19 @@ pub fn explain(policies: [Policy], booked: Table) -> RollForward {
     is_column_of(column, policies, booked.months[at]) and column.closing == booked.reserves[at]
   }
 
-  opening = opening_reserve(policies, booked.months[0])
+  first = booked.months[0]
+  opening = opening_reserve(policies, first)
   var total = Column { opening, written: 0, earned: 0, returned: 0, closing: opening }
   var columns = List<Column>()
   for at, month in booked.months {
+    // No total is more than the opening and the written premium, where each policy counts once.
+    invariant total.balances()
+    invariant total.opening + total.written == policies.sum(policy => brought_in(policy, first, at))
+
     column = month_column(policies, month, total.closing, booked.reserves[at])
+    prove total.opening + total.written + column.written
+      == policies.sum(policy => brought_in(policy, first, at + 1))
+    proof parts_fit(policies, policy => brought_in(policy, first, at + 1))
     total.written += column.written
     total.earned += column.earned
     total.returned += column.returned
@@ -117,6 +161,19 @@ pub proof fn life_adds_up(policy: Policy, months: [YearMonth]) {
   require are_consecutive(months)
   require policy.age(months[0]) <= 0 and policy.age(months[months.size - 1]) >= policy.term
   claim months.sum(month => earned_of(policy, month) + policy.returned(month)) == policy.premium
+
+  adds_up_so_far(policy, months)
+}
+
+proof fn adds_up_so_far(policy: Policy, months: [YearMonth]) {
+  require are_consecutive(months) and policy.age(months[0]) <= 0
+
+  spec latest = months[months.size - 1]
+  claim months.sum(month => earned_of(policy, month) + policy.returned(month))
+      + held(policy, latest)
+    == if policy.age(latest) >= 0 { policy.premium } else { 0 }
+
+  if months.size > 1 { adds_up_so_far(policy, months[..months.size - 1]) }
 }
 
 pub proof fn cancelling_leaves_the_past(policy: Policy, month: YearMonth) {
