@@ -134,6 +134,20 @@ pub fn explain(policies: [Policy], booked: Table) -> RollForward {
   var total = Column { opening, written: 0, earned: 0, returned: 0, closing: opening }
   var columns = List<Column>()
   for at, month in booked.months {
+    // The columns so far are right, and `total` is their total.
+    invariant columns.size == at and every i, done in columns {
+      is_column_of(done, policies, booked.months[i])
+        and done.balances()
+        and done.opening == (if i == 0 { opening } else { booked.reserves[i - 1] })
+        and done.closing == booked.reserves[i]
+    }
+
+    invariant total.opening == opening
+      and total.written == columns.sum(done => done.written)
+      and total.earned == columns.sum(done => done.earned)
+      and total.returned == columns.sum(done => done.returned)
+      and total.closing == if at == 0 { opening } else { booked.reserves[at - 1] }
+
     // No total is more than the opening and the written premium, where each policy counts once.
     invariant total.balances()
     invariant total.opening + total.written == policies.sum(policy => brought_in(policy, first, at))
