@@ -102,12 +102,7 @@ proof fn parts_fit(policies: [Policy], part_of: fn(Policy) -> Int) {
   require total_fits(policies)
   require every policy in policies { 0 <= part_of(policy) <= policy.premium }
   claim policies.sum(part_of) <= Int.max_value()
-  claim every count in 0..=policies.size {
-    0 <= policies[..count].sum(part_of) <= Int.max_value()
-  } by {
-    sum_le(policies[..count], part_of, policy => policy.premium)
-    sum_join(policies[..count], policies[count..], policy => policy.premium)
-  }
+  claim every count in 0..=policies.size { 0 <= policies[..count].sum(part_of) <= Int.max_value() }
 }
 
 // What a policy brings to the first `count` months: its opening amount, or else its premium if it's
