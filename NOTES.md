@@ -44,8 +44,8 @@
   value are ignored.
 - Two identical lines are two policies.
 - Only a line with nothing on it is empty. One of just spaces or commas is refused.
-- A header that repeats one of the four names, or `cancelled` in either spelling, is refused, even in
-  another case or with spaces around it, and even if the two columns agree. Ignored columns may
+- A header that repeats one of the four names, or `cancelled` in either spelling, is refused, even
+  in another case or with spaces around it, and even if the two columns agree. Ignored columns may
   share a name, or have none.
 - The color scale is linear from zero to the picture's own largest cell, so shades can't be compared
   between pictures.

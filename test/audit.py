@@ -76,7 +76,7 @@ def refund(policy):
 
 
 def to_date(policy, month):
-    """Returns what's been written, earned and returned by the month's end, and what's still held."""
+    """Returns the premium written, earned and returned by the month's end, and the rest."""
     if month < month_number(str(policy.written)):
         return 0, 0, 0, 0
     if policy.cancelled and month >= month_number(str(policy.cancelled)):
