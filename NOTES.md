@@ -1,5 +1,17 @@
 # Notes
 
+## Open question
+**May a refund take back premium that was earned in an earlier month?** The ticket on refunds allows
+any refund up to the premium, but rule 11 allows no negative earnings. Take a daily policy of 365.00
+for a year from 2026-01-01, which holds 306.00 at the end of February. If it's cancelled in March
+and refunded in full, it would earn −59.00 in March.
+
+The ticket doesn't name rule 11, so that rule stands. A refund stops the run, with exit 1 and its
+line, if it's more than the policy had unearned at the end of the month before its cancellation.
+Counting only that much would disagree with the ledger in silence. In the writing month, any
+refund up to the premium is accepted. If the ledger has such refunds, as it may after a cooling-off
+period that crosses a month's end, rule 11 has to be changed to let Earned be negative.
+
 ## Rules that must always hold
 1. A policy's unearned amount is a whole number of cents, from zero to its written premium.
 2. Once a policy is written, its unearned amount never rises as the valuation month advances.
@@ -13,7 +25,7 @@
    accepted file, every line after the header that isn't empty is exactly one policy in the reserve.
 7. The printed table and the picture, in either format, show the same figures.
 8. Each policy is read from the one column of each of the four names, and from the one column of
-   cancellations if there is one, whatever the other columns are called.
+   cancellations and the one of refunds if there are any, whatever the other columns are called.
 9. A refused run prints no table, and leaves any old heatmap as it was.
 10. In every column of the roll-forward, Opening + Written − Earned − Returned = Closing, to the
     cent. Closing is the booked reserve, and the next month's Opening.
@@ -21,15 +33,21 @@
     exactly its premium.
 12. A cancellation changes no amount for any month before its own.
 13. Asking for the roll-forward changes neither the reserve table nor the picture.
+14. A refund that's given is counted once, in the month of its policy's cancellation.
+15. A refund changes no amount in the reserve table or the heatmap.
 
 ## Other rules that a user would notice
 - A policy has no amount before its writing month, which isn't the same as zero. So its amount never
   rises, though the reserve as a whole does when new business is written.
 - The rule of 78 counts the writing month whole, whatever the day. So a one-month policy that's
   written on the 31st has nothing unearned that evening.
-- Under 24ths, a policy that's cancelled in its writing month returns its whole premium, whatever
-  the days. Under the rule of 78, one that's cancelled a day after it's written earns a whole month.
-- A wrong cancellation date stops the run, even if it's outside the range.
+- Unless its refund is given, a 24ths policy that's cancelled in its writing month returns its whole
+  premium, whatever the days, and a rule-of-78 one that's cancelled a day after it's written earns a
+  whole month.
+- A wrong cancellation date or refund stops the run, even if it's outside the range, and with or
+  without `--roll-forward`.
+- In a file with no column of cancellations, no policy is cancelled, so a refund above zero is
+  refused.
 - The booked reserve is worked out from the policies, and no ledger is read.
 - A range of more than 600 valuation months is refused before the policies are read. Terms and
   writing dates aren't held to that limit.
@@ -44,9 +62,9 @@
   value are ignored.
 - Two identical lines are two policies.
 - Only a line with nothing on it is empty. One of just spaces or commas is refused.
-- A header that repeats one of the four names, or `cancelled` in either spelling, is refused, even
-  in another case or with spaces around it, and even if the two columns agree. Ignored columns may
-  share a name, or have none.
+- A header that repeats one of the four names, `refund_cents`, or `cancelled` in either spelling, is
+  refused, even in another case or with spaces around it, and even if the two columns agree. Ignored
+  columns may share a name, or have none.
 - The color scale is linear from zero to the picture's own largest cell, so shades can't be compared
   between pictures.
 - With up to 18 valuation months, each cell shows its amount. With more, the cells are plain squares.
