@@ -11,18 +11,28 @@ pub table Method | label: Str {
   rule_of_78     | "rule of 78"
 }
 
+pub data Cancellation {
+  day: Date,              // the first day without cover
+  refund: Cents? = none,  // what was really paid back, if that's given
+}
+
 pub data Policy {
   written: Date,
   term: Term,
   premium: Cents,
   method: Method,
 
-  // The first day without cover. It's behind a pointer because most policies have none, and the
-  // time to add up a large book goes by the size of a Policy.
-  cancelled: Frozen<Date>? = none,
+  // This is behind a pointer because most policies have none, and the time to add up a large book
+  // goes by the size of a Policy.
+  cancelled: Frozen<Cancellation>? = none,
 }
   where fits_calendar(written, term),
-    if cancelled is some(day) { can_cancel(written, term, day) } else { true }
+    if cancelled is some(ending) {
+      can_cancel(written, term, ending.day)
+        and (ending.refund else 0) <= refundable(written, term, premium, method, ending.day)
+    } else {
+      true
+    }
 
 // Dates end with the year 9999, so a policy has to expire by then.
 pub fn fits_calendar(written: Date, term: Term) -> Bool {
@@ -59,7 +69,7 @@ fn expiry_date(written: Date, term: Term) -> Date {
 pub fn Policy.age(self, month: YearMonth) -> Int { @written.year_month().months_until(month) }
 
 fn Policy.is_cancelled_by(self, month: YearMonth) -> Bool {
-  @cancelled is some(day) and day.year_month().months_until(month) >= 0
+  @cancelled is some(ending) and ending.day.year_month().months_until(month) >= 0
 }
 
 // The unearned share in README.md's table, as (left, whole). It calls none of this module's code,
@@ -144,7 +154,7 @@ pub fn Policy.unearned(self, month: YearMonth) -> Cents? {
 
   // Nor is anything held from the end of the month of cancellation on. Until then, the amount is
   // the stated share of the premium to the nearest cent, with halves going up.
-  claim if @cancelled is some(day) and day <= month.last_day() {
+  claim if @cancelled is some(ending) and ending.day <= month.last_day() {
     result == 0
   } else if result is some(amount) {
     (left, whole) = stated_share(@written, @term, @method, month)
@@ -230,16 +240,30 @@ fn Policy.returned_share(self, cancelled: Date) -> Share {
   }
 }
 
+// The most that a cancellation on that day can pay back: what was unearned at the end of the month
+// before, or the whole premium in the writing month. Any more would be earned as a negative amount.
+pub fn refundable(written: Date, term: Term, premium: Cents, method: Method, day: Date) -> Cents {
+  require can_cancel(written, term, day)
+
+  if day.year_month() == written.year_month() { return premium }
+  previous = day.year_month().plus_months(-1) else panic("it's after the writing month")
+  unearned_share(written, term, method, previous).of(premium)
+}
+
 // The premium that's returned in this month, which is zero unless it's the month of cancellation.
 pub fn Policy.returned(self, month: YearMonth) -> Cents {
   claim never panics
   claim result <= @premium
 
-  // It's the whole premium on the writing date. On any other day, it's the stated share to the
-  // nearest cent, with halves going up.
-  claim if @cancelled is some(day) and day.year == month.year and day.month == month.month {
-    (left, whole) = stated_return(self, day.value)
-    if day.value == @written {
+  // It's the refund, if that's given. If not, it's the whole premium on the writing date, and on
+  // any other day it's the stated share to the nearest cent, with halves going up.
+  claim if @cancelled is some(ending)
+      and ending.day.year == month.year
+      and ending.day.month == month.month {
+    (left, whole) = stated_return(self, ending.day)
+    if ending.refund is some(paid) {
+      result == paid
+    } else if ending.day == @written {
       result == @premium
     } else {
       -whole < 2 * (result * whole - @premium * left) <= whole
@@ -248,8 +272,9 @@ pub fn Policy.returned(self, month: YearMonth) -> Cents {
     result == 0
   }
 
-  day = @cancelled else return 0
-  if day.year_month() != month { return 0 }
-  if day.value == @written { return @premium }
-  @returned_share(day.value).of(@premium)
+  ending = @cancelled else return 0
+  if ending.day.year_month() != month { return 0 }
+  if ending.refund is some(paid) { return paid }
+  if ending.day == @written { return @premium }
+  @returned_share(ending.day).of(@premium)
 }

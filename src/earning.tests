@@ -6,8 +6,8 @@ pub fn policy(written: Str, term: Term, premium: Cents, method: Method) -> Polic
   Policy { written: date(written), term, premium, method }
 }
 
-pub fn cancel(original: Policy, day: Str) -> Policy {
-  Policy { ..original, cancelled: Frozen.of(date(day)) }
+pub fn cancel(original: Policy, day: Str, refund: Cents? = none) -> Policy {
+  Policy { ..original, cancelled: Frozen.of(Cancellation { day: date(day), refund }) }
 }
 
 test "daily earning counts the days of cover after the month's end" {
@@ -62,8 +62,8 @@ test "nothing is held from the end of the month of cancellation, and nothing cha
 }
 
 // What's returned on that day, having checked that nothing is returned in any month around it.
-fn return_on(day: Str, original: Policy) -> Cents {
-  cancelled = cancel(original, day)
+fn return_on(day: Str, original: Policy, refund: Cents? = none) -> Cents {
+  cancelled = cancel(original, day, refund)
   own_month = date(day).year_month()
   for other in month("2025-12").through(month("2027-02")) {
     expect original.returned(other) == 0
@@ -104,6 +104,26 @@ test "all is returned on the writing date, and nothing on the expiry date" {
 
 test "half a cent of a return rounds up" {
   expect return_on("2026-02-10", policy("2026-01-10", 2, 101, :twenty_fourths)) == 51
+}
+
+test "a refund that's given is the return, under every method and on the writing date too" {
+  annual = policy("2026-01-15", 12, 36_500, each(Method.all))
+  paid = each(0, 1, 25_000)
+  expect return_on(each("2026-01-15", "2026-01-16", "2026-03-31"), annual, paid) == paid
+}
+
+test "a refund may be more than the method's share" {
+  expect return_on("2026-01-31", policy("2026-01-15", 12, 7_800, :rule_of_78), 7_800) == 7_800
+  expect return_on("2027-01-15", policy("2026-01-15", 12, 36_500, :daily), 1_400) == 1_400
+}
+
+test "what can be refunded is the premium in the writing month, and later what's still held" {
+  written = date("2026-01-15")
+  expect refundable(written, 12, 100, each(Method.all), date("2026-01-31")) == 100
+  expect refundable(written, 12, 36_500, :daily, date("2026-02-01")) == 34_800
+  expect refundable(written, 12, 2_400, :twenty_fourths, date("2026-03-31")) == 2_100
+  expect refundable(written, 12, 7_800, :rule_of_78, date("2027-01-15")) == 0
+  expect refundable(date("0000-01-01"), 1, 100, :daily, date("0000-01-02")) == 100
 }
 
 type ShortTerm = Int where 1 <= it <= 40

@@ -1,7 +1,7 @@
 // Reads the analyst's CSV file of policies.
 import csv
 import time { Date }
-import ./earning { Cents, Method, Policy, Term }
+import ./earning { Cancellation, Cents, Method, Policy, Term }
 
 const columns: List<Text> = ["written", "term_months", "premium_cents", "method"]
 
@@ -148,7 +148,7 @@ spec fn spells(names: [[u8]], cells: [[u8]], policy: Policy) -> Bool {
       :twenty_fourths => "24ths"
       :rule_of_78 => "rule of 78"
     }
-    and spells_cancellation(cancelled_value(names, cells), policy.cancelled)
+    and spells_cancellation(cancelled_value(names, cells), policy.cancelled?.day)
 }
 
 spec fn spells_cancellation(value: [u8], cancelled: Date?) -> Bool {
@@ -180,7 +180,13 @@ fn parse_row(names: [Text], cells: [Text]) -> Policy {
     fail Problem.outside_term
   }
 
-  Policy { written, term, premium, method, cancelled: cancelled.map(day => Frozen.of(day)) }
+  Policy {
+    written,
+    term,
+    premium,
+    method,
+    cancelled: cancelled.map(day => Frozen.of(Cancellation { day })),
+  }
 }
 
 fn parse_cancelled(names: [Text], cells: [Text]) -> Date? {

@@ -6,8 +6,9 @@ const long_header = "written,term_months,premium_cents,method,cancelled\n"
 test "any policy that's written out reads back the same" (original: Policy) {
   row = "{original.written},{original.term},{original.premium},{original.method.label}"
   expect parse("{header}{row}") == [Policy { ..original, cancelled: none }]
-  cancelled = original.cancelled.map(day => "{day}") else ""
-  expect parse("{long_header}{row},{cancelled}") == [original]
+  cancelled = original.cancelled.map(ending => "{ending.day}") else ""
+  expect parse("{long_header}{row},{cancelled}")
+    == [if cancelled == "" { original } else { cancel(original, cancelled) }]
 }
 
 test "a spreadsheet's export is read, with its other columns and in any order" {

@@ -186,7 +186,7 @@ proof fn adds_up_so_far(policy: Policy, months: [YearMonth]) {
 }
 
 pub proof fn cancelling_leaves_the_past(policy: Policy, month: YearMonth) {
-  require policy.cancelled is some(day) and month < day.year_month()
+  require policy.cancelled is some(ending) and month < ending.day.year_month()
 
   spec in_force = Policy { ..policy, cancelled: none }
   claim policy.unearned(month) == in_force.unearned(month)

@@ -69,3 +69,31 @@ test "a policy earns or returns all its premium, and a cancellation leaves earli
     expect column == Column { opening: 0, written: 0, earned: 0, returned: 0, closing: 0 }
   }
 }
+
+test "a refund is counted once, in its own month, and only moves premium between two lines" (
+  day: Day,
+  term: ShortTerm,
+  premium: u32,
+  method: Method,
+  days_covered: u16,
+  drawn: u32,
+) {
+  written = month("2027-01").first_day().plus_days(day) else panic("in range")
+  cover = written.through(written.plus_months(term) else panic("in range"))
+  stopped = cover[days_covered % cover.size]
+  in_force = Policy { written, term, premium, method }
+  var expected = copy explained([cancel(in_force, "{stopped}")], "2026-12", "2029-03").columns
+
+  // The limit is all that the policy brings to its last month, so nothing is earned just there.
+  edit last = expected[month("2026-12").months_until(stopped.year_month())]
+  most = last.opening + last.written
+  expect earning.refundable(written, term, premium, method, stopped) == most
+
+  paid = each(0, drawn % (most + 1), most)
+  last.returned = paid
+  last.earned = most - paid
+  refunded = explained([cancel(in_force, "{stopped}", paid)], "2026-12", "2029-03")
+  expect refunded.columns == expected
+  expect refunded.total
+    == Column { opening: 0, written: premium, earned: premium - paid, returned: paid, closing: 0 }
+}
