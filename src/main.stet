@@ -14,7 +14,8 @@ import ./svg
 // heatmap.
 data Options {
   // a CSV file with the columns written, term_months, premium_cents, method,
-  // and optionally cancelled, which is empty or the first day without cover
+  // and optionally cancelled, which is empty or the first day without cover,
+  // and refund_cents, which is empty or what a cancellation really paid back
   policies: cli.File,
   first: YearMonth,    // the first valuation month
   last: YearMonth,     // the last valuation month, for a range of at most 600 months

@@ -440,10 +440,155 @@ test "a policy may be cancelled at either end of a month, or on its expiry date"
   })
 }
 
-test "the help mentions the roll-forward and the column of cancellations" with scenarios {
+const refund_header = "written,term_months,premium_cents,method,cancelled,refund_cents"
+
+test "a refund is returned as it was paid, and changes no table or picture" with scenarios {
+  with_book(() => {
+    out = each("map.svg", "map.ppm")
+    range = "--from 2026-01 --to 2026-04 --out"
+    paid = """
+      {refund_header}
+      2026-01-01,12,36500,daily,2026-03-11,26640
+      2026-01-01,12,73000,daily,2026-04-11,
+
+      """
+    reserves = """
+      Unearned premium at each month's end
+
+      Written   2026-01  2026-02  2026-03  2026-04
+      2026-01  1,002.00   918.00   550.00     0.00
+      Reserve  1,002.00   918.00   550.00     0.00
+
+      """
+    write_file("paid.csv", paid)
+    write_file("ignored.csv", paid.replace("refund_cents", "note"))
+    expect run_command("ignored.csv {range} ignored_{out}") == CommandResult { stdout: reserves }
+    expect run_command("paid.csv {range} {out}") == CommandResult { stdout: reserves }
+    saved = read_file_bytes("{out}") else panic("it wasn't saved")
+    expect read_file_bytes("ignored_{out}") == saved
+
+    expect run_command("paid.csv {range} {out} --roll-forward") == CommandResult {
+      stdout: reserves + """
+
+        Roll-forward of the reserve
+
+        Month      2026-01   2026-02  2026-03  2026-04     Total
+        Opening       0.00  1,002.00   918.00   550.00      0.00
+        Written   1,095.00      0.00     0.00     0.00  1,095.00
+        Earned       93.00     84.00   101.60    20.00    298.60
+        Returned      0.00      0.00   266.40   530.00    796.40
+        Closing   1,002.00    918.00   550.00     0.00      0.00
+
+        """,
+    }
+  })
+}
+
+test "a refund of zero returns nothing, and one before the range isn't counted" with scenarios {
+  with_book(() => {
+    write_file(
+      "book.csv",
+      """
+        {refund_header}
+        2026-01-20,12,240000,24ths,2026-03-05,0
+        2026-01-10,12,78000,rule of 78,2026-04-02,40000
+        2025-12-01,12,36500,daily,2026-01-15,100
+        2026-02-01,6,120000,24ths,,0
+
+        """,
+    )
+    expect run_command("book.csv --from 2026-02 --to 2026-04 --out map.svg --roll-forward")
+      == CommandResult {
+        stdout: """
+          Unearned premium at each month's end
+
+          Written   2026-02   2026-03  2026-04
+          2026-01  2,650.00    450.00     0.00
+          2026-02  1,100.00    900.00   700.00
+          Reserve  3,750.00  1,350.00   700.00
+
+          Roll-forward of the reserve
+
+          Month      2026-02   2026-03   2026-04     Total
+          Opening   2,960.00  3,750.00  1,350.00  2,960.00
+          Written   1,200.00      0.00      0.00  1,200.00
+          Earned      410.00  2,400.00    250.00  3,060.00
+          Returned      0.00      0.00    400.00    400.00
+          Closing   3,750.00  1,350.00    700.00    700.00
+
+          """,
+      }
+  })
+}
+
+test "a refund is used on the writing date, and later that month" with scenarios {
+  with_book(() => {
+    write_file(
+      "book.csv",
+      """
+         Refund_Cents ,written,term_months,premium_cents,method,canceled
+        47500,2026-01-15,12,50000,daily,2026-01-15
+         78000 ,2026-02-03,12,78000,rule of 78,2026-02-12
+          ,2026-02-10,12,24000,24ths,2026-02-10
+
+        """,
+    )
+    expect run_command("book.csv --from 2026-01 --to 2026-02 --out map.svg --roll-forward")
+      == CommandResult {
+        stdout: """
+          Unearned premium at each month's end
+
+          Written  2026-01  2026-02
+          Reserve     0.00     0.00
+
+          Roll-forward of the reserve
+
+          Month     2026-01   2026-02     Total
+          Opening      0.00      0.00      0.00
+          Written    500.00  1,020.00  1,520.00
+          Earned      25.00      0.00     25.00
+          Returned   475.00  1,020.00  1,495.00
+          Closing      0.00      0.00      0.00
+
+          """,
+      }
+  })
+}
+
+test "a wrong refund stops the run, whatever the range" with scenarios {
+  with_book(() => {
+    command = "bad.csv --from 2026-01 --to 2026-02 --out map.svg{each("", " --roll-forward")}"
+    annual = "2026-01-01,12,36500,daily"
+    bad_amount = "refund_cents must be empty or a whole number of cents, from 0 to the premium"
+    write_file(
+      "bad.csv",
+      "{refund_header}\n{annual},2026-01-01,36500\n2026-06-01,12,36500,daily,2026-06-01,36501\n",
+    )
+    expect run_command(command) == failure("bad.csv: line 3: {bad_amount}")
+    write_file("bad.csv", "{refund_header}\n{annual},2026-03-11,266.40\n")
+    expect run_command(command) == failure("bad.csv: line 2: {bad_amount}")
+    write_file("bad.csv", "{refund_header}\n{annual},,0\n{annual},,\n{annual},,1\n")
+    expect run_command(command) == failure(
+      "bad.csv: line 4: refund_cents must be empty or 0 for a policy that isn't cancelled"
+    )
+    write_file("bad.csv", "{refund_header},REFUND_CENTS\n{annual},2026-03-11,100,100\n")
+    expect run_command(command)
+      == failure("bad.csv: line 1: the header has more than one column refund_cents")
+
+    // The policy holds 306.00 at the end of February, so March would earn less than nothing.
+    write_file("bad.csv", "{refund_header}\n{annual},2026-03-11,30600\n{annual},2026-03-11,30601\n")
+    expect run_command(command) == failure(
+      "bad.csv: line 3: refund_cents is more than was unearned when the month of cancellation began"
+    )
+    expect read_file("map.svg") is none
+  })
+}
+
+test "the help mentions the roll-forward and the optional columns" with scenarios {
   with_book(() => {
     help = run_command("--help")
     expect help.exit_code == 0
     expect help.stdout.contains("--roll-forward") and help.stdout.contains("cancelled")
+    expect help.stdout.contains("refund_cents")
   })
 }

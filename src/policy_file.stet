@@ -9,6 +9,7 @@ pub table Problem | message: LogLine {
   missing_column  | "the header needs the columns written, term_months, premium_cents and method"
   repeated_column | "the header repeats written, term_months, premium_cents or method"
   two_cancelled   | "the header has more than one column cancelled or canceled"
+  two_refunds     | "the header has more than one column refund_cents"
   bad_date        | "written must be a date, such as 2026-01-15"
   bad_term        | "term_months must be a whole number, 1 or more"
   late_expiry     | "the policy runs past the year 9999"
@@ -16,6 +17,9 @@ pub table Problem | message: LogLine {
   bad_method      | "method must be daily, 24ths or rule of 78"
   bad_cancelled   | "cancelled must be empty or a date, such as 2026-03-10"
   outside_term    | "cancelled must be from the writing date to the expiry date"
+  bad_refund      | "refund_cents must be empty or a whole number of cents, from 0 to the premium"
+  not_cancelled   | "refund_cents must be empty or 0 for a policy that isn't cancelled"
+  already_earned  | "refund_cents is more than was unearned when the month of cancellation began"
   line_break      | "a quoted value has to end on its own line"
   total_too_high  | "the premiums add up to more than 2^63 - 1 cents"
 }
@@ -95,6 +99,7 @@ spec fn has_each_column_once(names: [[u8]]) -> Bool {
     and names.count(name => name == "premium_cents") == 1
     and names.count(name => name == "method") == 1
     and names.count(name => name == "cancelled" or name == "canceled") <= 1
+    and names.count(name => name == "refund_cents") <= 1
 }
 
 spec fn is_whole_row(line: [u8]) -> Bool {
@@ -115,6 +120,10 @@ fn read_names(header: Str, line: Size) -> List<Text> {
 
   if names.count(name => is_cancelled_column(name)) > 1 {
     fail InvalidLine { line, problem: :two_cancelled }
+  }
+
+  if names.count(name => name == "refund_cents") > 1 {
+    fail InvalidLine { line, problem: :two_refunds }
   }
 
   names
@@ -149,6 +158,12 @@ spec fn spells(names: [[u8]], cells: [[u8]], policy: Policy) -> Bool {
       :rule_of_78 => "rule of 78"
     }
     and spells_cancellation(cancelled_value(names, cells), policy.cancelled?.day)
+    and spells_refund(value_under("refund_cents", names, cells), policy)
+}
+
+spec fn spells_refund(value: [u8], policy: Policy) -> Bool {
+  ending = policy.cancelled else return value == "" or parsed_int(value) == 0
+  if ending.refund is some(paid) { parsed_int(value) == paid } else { value == "" }
 }
 
 spec fn spells_cancellation(value: [u8], cancelled: Date?) -> Bool {
@@ -176,17 +191,20 @@ fn parse_row(names: [Text], cells: [Text]) -> Policy {
   premium = Cents.of(cents) else fail Problem.bad_premium
   method = parse_method(cell(names, cells, "method")) else fail Problem.bad_method
   cancelled = parse_cancelled(names, cells)
-  if cancelled is some(day) and not earning.can_cancel(written, term, day) {
-    fail Problem.outside_term
+  refund = parse_refund(names, cells)
+  if refund is some(paid) and paid > premium { fail Problem.bad_refund }
+
+  day = cancelled else {
+    if refund is some(paid) and paid > 0 { fail Problem.not_cancelled }
+    return Policy { written, term, premium, method }
   }
 
-  Policy {
-    written,
-    term,
-    premium,
-    method,
-    cancelled: cancelled.map(day => Frozen.of(Cancellation { day })),
+  if not earning.can_cancel(written, term, day) { fail Problem.outside_term }
+  if refund is some(paid) and paid > earning.refundable(written, term, premium, method, day) {
+    fail Problem.already_earned
   }
+
+  Policy { written, term, premium, method, cancelled: Frozen.of(Cancellation { day, refund }) }
 }
 
 fn parse_cancelled(names: [Text], cells: [Text]) -> Date? {
@@ -196,6 +214,14 @@ fn parse_cancelled(names: [Text], cells: [Text]) -> Date? {
   value = cells[at].trim()
   if value.is_empty() { return none }
   Date.parse(value) else fail Problem.bad_cancelled
+}
+
+fn parse_refund(names: [Text], cells: [Text]) -> Cents? {
+  at = try names.find_where(name => name == "refund_cents")
+  value = cells[at].trim()
+  if value.is_empty() { return none }
+  cents = value.to_int() else fail Problem.bad_refund
+  Cents.of(cents) else fail Problem.bad_refund
 }
 
 fn cell(names: [Text], cells: [Text], column: Str) -> Str {

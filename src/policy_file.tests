@@ -2,6 +2,7 @@ import ./earning { cancel, policy }
 
 const header = "written,term_months,premium_cents,method\n"
 const long_header = "written,term_months,premium_cents,method,cancelled\n"
+const refund_header = "written,term_months,premium_cents,method,cancelled,refund_cents\n"
 
 test "any policy that's written out reads back the same" (original: Policy) {
   row = "{original.written},{original.term},{original.premium},{original.method.label}"
@@ -9,6 +10,8 @@ test "any policy that's written out reads back the same" (original: Policy) {
   cancelled = original.cancelled.map(ending => "{ending.day}") else ""
   expect parse("{long_header}{row},{cancelled}")
     == [if cancelled == "" { original } else { cancel(original, cancelled) }]
+  refund = original.cancelled?.refund.map(paid => "{paid}") else ""
+  expect parse("{refund_header}{row},{cancelled},{refund}") == [original]
 }
 
 test "a spreadsheet's export is read, with its other columns and in any order" {
@@ -109,6 +112,71 @@ test "a cancellation may be from the writing date to the expiry date, and no fur
   }
 }
 
+test "the column of refunds may be in any case, and a blank isn't the same as zero" {
+  name = each("refund_cents", " Refund_Cents ", "\"REFUND_CENTS\"")
+  annual = policy("2026-01-15", 12, 100, :daily)
+  rows = [each("", "  ", "\"\""), "0", each("60", " 60 ", "060", "+60", "\"60\"")].map(
+    value => "{value},2026-01-15,12,100,daily,2026-03-10"
+  )
+  expect parse("{name},{long_header}{rows.join("\n")}") == [
+    cancel(annual, "2026-03-10"),
+    cancel(annual, "2026-03-10", 0),
+    cancel(annual, "2026-03-10", 60),
+  ]
+}
+
+test "a header with two columns of refunds is refused, even if they agree" {
+  text =
+    "{each("refund_cents", " REFUND_CENTS")},{refund_header}1,2026-01-15,12,9,daily,2026-03-10,1"
+  expect parse(text) fails InvalidLine { line: 1, problem: :two_refunds }
+  expect parse("\n{text}") fails InvalidLine { line: 2, problem: :two_refunds }
+}
+
+test "a refund has to be a whole number of cents, from zero to the premium" {
+  value = each("none", "1.00", "1e1", "\"1,0\"", "-1", "101", "9223372036854775808")
+  cancelled = each("", "2026-01-15", "2026-03-10")
+  expect parse("{refund_header}\n2026-01-15,12,100,daily,{cancelled},{value}") fails InvalidLine {
+    line: 3,
+    problem: :bad_refund,
+  }
+}
+
+test "a policy that isn't cancelled has no refund, even in a file with no cancellations" {
+  start = each(
+    "{refund_header}2026-01-15,12,100,daily,",
+    "{header.trim()},refund_cents\n2026-01-15,12,100,daily",
+  )
+  expect parse("{start},{each("", " ", "0", " 00 ")}") == [policy("2026-01-15", 12, 100, :daily)]
+  expect parse("{start},1") fails InvalidLine { line: 2, problem: :not_cancelled }
+}
+
+// Each is for a year from 2026-01-15.
+table Held   | premium: Cents | method: Method  | cancelled: Str | most: Cents {
+  next_month | 36_500         | :daily          | "2026-02-01"   | 34_800
+  by_halves  | 2_400          | :twenty_fourths | "2026-03-31"   | 2_100
+  rounded_up | 100            | :rule_of_78     | "2026-02-28"   | 85
+  at_expiry  | 36_500         | :daily          | "2027-01-15"   | 1_400
+  all_earned | 7_800          | :rule_of_78     | "2027-01-01"   | 0
+}
+
+test "a refund may be all that was unearned at the end of the month before, and no more" {
+  held = each(Held.all)
+  start = "{refund_header}2026-01-15,12,{held.premium},{held.method.label},{held.cancelled}"
+  expect parse("{start},{held.most}")
+    == [cancel(policy("2026-01-15", 12, held.premium, held.method), held.cancelled, held.most)]
+  expect parse("{start},{each(held.most + 1, held.premium)}") fails InvalidLine {
+    line: 2,
+    problem: :already_earned,
+  }
+}
+
+test "in the writing month, even the largest premium may be refunded whole" {
+  most = Int.max_value()
+  method = each(Method.all)
+  expect parse("{refund_header}2026-01-01,1,{most},{method.label},2026-01-31,{most}")
+    == [cancel(policy("2026-01-01", 1, most, method), "2026-01-31", most)]
+}
+
 // There are few of these, so that a generated header often repeats one. Each value would pass for a
 // policy's.
 table Ignored | heading: Str   | value: Str {
@@ -118,6 +186,7 @@ table Ignored | heading: Str   | value: Str {
   longer      | "written_by"   | "2025-03-01"
   shorter     | "premium"      | "1"
   requested   | "cancelled_on" | "2026-03-01"
+  repaid      | "refund"       | "5"
 }
 
 test "ignored columns change nothing, wherever they are and whatever names they share" (
