@@ -12,7 +12,7 @@ from itertools import product
 from xml.etree import ElementTree
 
 SVG = "{http://www.w3.org/2000/svg}"
-Policy = namedtuple("Policy", "written term premium method cancelled", defaults=[None])
+Policy = namedtuple("Policy", "written term premium method cancelled paid", defaults=[None, None])
 Box = namedtuple("Box", "x y width height color")
 Label = namedtuple("Label", "x y text anchor dot is_turned color")
 
@@ -45,7 +45,7 @@ def expiry(policy):
 
 
 def unearned(policy, month):
-    written, term, premium, method, cancelled = policy
+    written, term, premium, method, cancelled, _ = policy
     start = month_number(str(written))
     if cancelled and cancelled <= day_in(month, 31):
         return 0
@@ -61,8 +61,10 @@ def unearned(policy, month):
 
 
 def refund(policy):
-    written, term, premium, method, cancelled = policy
+    written, term, premium, method, cancelled, paid = policy
     age = month_number(str(cancelled)) - month_number(str(written))
+    if paid is not None:
+        return paid
     if cancelled == written:
         return premium
     if method == "daily":
@@ -108,6 +110,20 @@ def with_cancellations(book):
     return [cancel(policy) if random.random() < 0.5 else policy for policy in book]
 
 
+def with_refunds(book):
+    """Gives most policies a refund, up to all that they hadn't earned before their last month."""
+
+    def pay(policy):
+        if not policy.cancelled:
+            return policy._replace(paid=0)
+        _, earned, _, _ = to_date(policy, month_number(str(policy.cancelled)) - 1)
+        most = policy.premium - earned
+        choices = [0, refund(policy) * 9 // 10, random.randint(0, most), most]
+        return policy._replace(paid=random.choice(choices))
+
+    return [pay(policy) if random.random() < 0.8 else policy for policy in book]
+
+
 def cents(text):
     if text == "-":
         return None
@@ -119,7 +135,11 @@ def cents(text):
 def run(policies, first, last, out):
     """Returns the printed months, rows and totals, having checked that each column adds up."""
     with open("book.csv", "w") as book:
-        if any(policy.cancelled for policy in policies):
+        if any(policy.paid is not None for policy in policies):
+            book.write("written,term_months,premium_cents,method,cancelled,refund_cents\n")
+            for policy in policies:
+                book.write(",".join("" if it is None else str(it) for it in policy) + "\n")
+        elif any(policy.cancelled for policy in policies):
             book.write("written,term_months,premium_cents,method,cancelled\n")
             book.writelines("%s,%d,%d,%s,%s\n" % (*it[:4], it.cancelled or "") for it in policies)
         else:
@@ -313,6 +333,8 @@ for book, first, last in [
     ([], "2026-01", "2026-01"),
     (with_cancellations(random_book(3000, 2023, 6)), "2027-06", "2028-05"),
     (with_cancellations(random_book(40, 2026, 1)), "2025-12", "2030-01"),
+    (with_refunds(with_cancellations(random_book(3000, 2023, 6))), "2027-06", "2028-05"),
+    (with_refunds(with_cancellations(random_book(40, 2026, 1))), "2025-12", "2030-01"),
 ]:
     months, rows, totals = run(book, first, last, "map.svg")
     assert run(book, first, last, "map.ppm") == (months, rows, totals)
@@ -341,4 +363,11 @@ for book, first, last in [
 # The roll-forward of a large book with cancellations.
 book = with_cancellations(random_book(100_000, 2024, 3))
 run(book, "2026-01", "2026-03", "map.svg")
+audit_roll_forward(book, "2026-01", "2026-03")
+
+# Refunds change its roll-forward, but neither its reserve table nor its picture.
+reserves = run(book, "2026-01", "2026-03", "no_refunds.svg")
+book = with_refunds(book)
+assert run(book, "2026-01", "2026-03", "map.svg") == reserves
+assert filecmp.cmp("no_refunds.svg", "map.svg", shallow=False)
 audit_roll_forward(book, "2026-01", "2026-03")
