@@ -278,3 +278,33 @@ pub fn Policy.returned(self, month: YearMonth) -> Cents {
   if ending.day == @written { return @premium }
   @returned_share(ending.day).of(@premium)
 }
+
+// The methods' own returns keep to the same limit as a refund that's given.
+pub proof fn return_is_refundable(policy: Policy, day: Date) {
+  require policy.cancelled?.day == day
+  claim policy.returned(day.year_month())
+    <= refundable(policy.written, policy.term, policy.premium, policy.method, day)
+
+  if policy.age(day.year_month()) > 0 and day.year_month().plus_months(-1) is some(previous) {
+    returned = policy.returned_share(day)
+    held = unearned_share(policy.written, policy.term, policy.method, previous)
+    prove returned.left * held.whole <= held.left * returned.whole by { cases policy.method }
+    rounding_keeps_order(returned, held, policy.premium)
+  }
+}
+
+proof fn rounding_keeps_order(smaller: Share, larger: Share, premium: Cents) {
+  require 0 <= smaller.left <= smaller.whole and smaller.whole > 0
+  require 0 <= larger.left <= larger.whole and larger.whole > 0
+  require smaller.left * larger.whole <= larger.left * smaller.whole
+  claim smaller.of(premium) <= larger.of(premium)
+
+  // Each is within half a cent of its exact amount. These compare them over one denominator.
+  low = smaller.of(premium)
+  high = larger.of(premium)
+  prove (2 * low - 1) * smaller.whole <= 2 * premium * smaller.left
+  prove 2 * premium * larger.left < (2 * high + 1) * larger.whole
+  prove (2 * low - 1) * smaller.whole * larger.whole <= 2 * premium * smaller.left * larger.whole
+  prove 2 * premium * smaller.left * larger.whole <= 2 * premium * larger.left * smaller.whole
+  prove 2 * premium * larger.left * smaller.whole < (2 * high + 1) * smaller.whole * larger.whole
+}

@@ -1,5 +1,5 @@
 // The roll-forward: why the reserve moved in each valuation month.
-import time { YearMonth }
+import time { Date, YearMonth }
 import ./earning { Cents, Policy, total_fits }
 import ./reserve { Table, held }
 
@@ -163,6 +163,13 @@ pub fn explain(policies: [Policy], booked: Table) -> RollForward {
 
 pub proof fn nothing_is_negative(policy: Policy, month: YearMonth) {
   claim earned_of(policy, month) >= 0 and policy.returned(month) >= 0
+
+  if policy.cancelled is some(ending) and ending.day.year_month() == month {
+    limit_is_exact(policy, ending.day)
+    earning.return_is_refundable(policy, ending.day)
+  } else if month.plus_months(-1) is some(previous) {
+    earning.unearned_never_rises(policy, previous, month)
+  }
 }
 
 // Over any run of months from its writing to its expiry, a policy earns or returns all its premium.
@@ -194,4 +201,32 @@ pub proof fn cancelling_leaves_the_past(policy: Policy, month: YearMonth) {
     and written_of(policy, month) == written_of(in_force, month)
     and earned_of(policy, month) == earned_of(in_force, month)
     and policy.returned(month) == in_force.returned(month)
+}
+
+// Over any run of months, a refund is returned once if they have the month of cancellation, and
+// otherwise not at all.
+pub proof fn refund_counts_once(policy: Policy, months: [YearMonth], day: Date, paid: Cents) {
+  require are_consecutive(months)
+  require policy.cancelled is some(ending) and ending.day == day and ending.refund == paid
+  claim months.sum(month => policy.returned(month))
+    == if 0 <= months[0].months_until(day.year_month()) < months.size { paid } else { 0 }
+
+  if months.size > 1 {
+    refund_counts_once(policy, months[..months.size - 1], day, paid)
+  }
+}
+
+// The table and the heatmap are made from these amounts alone.
+pub proof fn refund_leaves_the_reserve(policy: Policy, other: Policy, month: YearMonth) {
+  require Policy { ..policy, cancelled: none } == Policy { ..other, cancelled: none }
+  require policy.cancelled?.day == other.cancelled?.day
+  claim policy.unearned(month) == other.unearned(month)
+}
+
+// The limit on a refund is all that the policy brings to the month of its cancellation. So it rules
+// out just those refunds that would leave a negative amount earned.
+pub proof fn limit_is_exact(policy: Policy, day: Date) {
+  require policy.cancelled?.day == day
+  claim earning.refundable(policy.written, policy.term, policy.premium, policy.method, day)
+    == earned_of(policy, day.year_month()) + policy.returned(day.year_month())
 }
