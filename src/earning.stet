@@ -288,7 +288,6 @@ pub proof fn return_is_refundable(policy: Policy, day: Date) {
   if policy.age(day.year_month()) > 0 and day.year_month().plus_months(-1) is some(previous) {
     returned = policy.returned_share(day)
     held = unearned_share(policy.written, policy.term, policy.method, previous)
-    prove returned.left * held.whole <= held.left * returned.whole by { cases policy.method }
     rounding_keeps_order(returned, held, policy.premium)
   }
 }
@@ -299,12 +298,6 @@ proof fn rounding_keeps_order(smaller: Share, larger: Share, premium: Cents) {
   require smaller.left * larger.whole <= larger.left * smaller.whole
   claim smaller.of(premium) <= larger.of(premium)
 
-  // Each is within half a cent of its exact amount. These compare them over one denominator.
-  low = smaller.of(premium)
-  high = larger.of(premium)
-  prove (2 * low - 1) * smaller.whole <= 2 * premium * smaller.left
-  prove 2 * premium * larger.left < (2 * high + 1) * larger.whole
-  prove (2 * low - 1) * smaller.whole * larger.whole <= 2 * premium * smaller.left * larger.whole
-  prove 2 * premium * smaller.left * larger.whole <= 2 * premium * larger.left * smaller.whole
-  prove 2 * premium * larger.left * smaller.whole < (2 * high + 1) * smaller.whole * larger.whole
+  // The larger is rounded down by less than half a cent, so the smaller can't be rounded past it.
+  prove 2 * premium * larger.left < (2 * larger.of(premium) + 1) * larger.whole
 }

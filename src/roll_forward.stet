@@ -165,6 +165,7 @@ pub proof fn nothing_is_negative(policy: Policy, month: YearMonth) {
   claim earned_of(policy, month) >= 0 and policy.returned(month) >= 0
 
   if policy.cancelled is some(ending) and ending.day.year_month() == month {
+    // No return is above the limit, and whatever it leaves of that is earned.
     limit_is_exact(policy, ending.day)
     earning.return_is_refundable(policy, ending.day)
   } else if month.plus_months(-1) is some(previous) {
