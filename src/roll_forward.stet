@@ -84,8 +84,24 @@ fn month_column(policies: [Policy], month: YearMonth, opening: Cents, closing: C
   }
 
   prove policies.sum(policy => earned_of(policy, month)) >= 0
-  prove opening + written - returned - closing == policies.sum(policy => earned_of(policy, month))
+
+  // Without this step, the proof takes a long search.
+  prove opening + written - returned - closing
+      == policies.sum(policy => earned_of(policy, month)) by {
+    earned_is_the_rest(policies, month)
+  }
+
   Column { opening, written, earned: opening + written - returned - closing, returned, closing }
+}
+
+proof fn earned_is_the_rest(policies: [Policy], month: YearMonth) {
+  claim policies.sum(policy => earned_of(policy, month))
+    == policies.sum(policy => opening_of(policy, month))
+      + policies.sum(policy => written_of(policy, month))
+      - policies.sum(policy => policy.returned(month))
+      - policies.sum(policy => held(policy, month))
+
+  if policies.size > 0 { earned_is_the_rest(policies[..policies.size - 1], month) }
 }
 
 fn add_up(policies: [Policy], part_of: fn(Policy) -> Int) -> Cents {
