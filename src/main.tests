@@ -584,6 +584,61 @@ test "a wrong refund stops the run, whatever the range" with scenarios {
   })
 }
 
+test "a misnamed column of cancellations or refunds stops the run" with scenarios {
+  with_book(() => {
+    command = "bad.csv {quarter}{each("", " --roll-forward")}"
+    header = "written,term_months,premium_cents,method"
+    line = "2026-01-01,12,36500,daily,2026-02-01"
+    write_file("map.svg", "last month's")
+    for name in ["cancelled_on", "cancelled\u{a0}"] {
+      write_file("bad.csv", "{header},{name}\n{line}\n")
+      expect run_command(command)
+        == failure("bad.csv: line 1: the header has no column cancelled, but has \"{name}\"")
+    }
+
+    for name in ["refund cents", "Refund Cents"] {
+      write_file("bad.csv", "{header},cancelled,{name}\n{line},100\n")
+      expect run_command(command)
+        == failure("bad.csv: line 1: the header has no column refund_cents, but has \"{name}\"")
+    }
+
+    expect read_file("map.svg") == "last month's"
+  })
+}
+
+test "a name like cancel_reason is ignored beside the proper column" with scenarios {
+  with_book(() => {
+    write_file(
+      "book.csv",
+      """
+        written,term_months,premium_cents,method,cancel_reason,Canceled,refund_date,refund_cents
+        2026-01-01,12,36500,daily,sold,2026-02-01,2026-02-09,100
+        2026-01-10,12,24000,24ths,,,,0
+
+        """,
+    )
+    expect run_command("book.csv {quarter} --roll-forward") == CommandResult {
+      stdout: """
+        Unearned premium at each month's end
+
+        Written  2026-01  2026-02  2026-03
+        2026-01   564.00   210.00   190.00
+        Reserve   564.00   210.00   190.00
+
+        Roll-forward of the reserve
+
+        Month     2026-01  2026-02  2026-03   Total
+        Opening      0.00   564.00   210.00    0.00
+        Written    605.00     0.00     0.00  605.00
+        Earned      41.00   353.00    20.00  414.00
+        Returned     0.00     1.00     0.00    1.00
+        Closing    564.00   210.00   190.00  190.00
+
+        """,
+    }
+  })
+}
+
 test "the help mentions the roll-forward and the optional columns" with scenarios {
   with_book(() => {
     help = run_command("--help")
