@@ -40,6 +40,9 @@ pub fn parse(text: Str) -> List<Policy> {
   // There's no choice of column for any of a policy's values.
   claim if succeeds { has_each_column_once(names_in(filled[0])) }
 
+  // Cancellations and refunds aren't passed over for being under another name.
+  claim if succeeds { overlooks_no_column(names_in(filled[0])) }
+
   // The policies are in order, and each is the one that its line spells.
   claim if succeeds {
     every at, policy in result {
@@ -102,6 +105,14 @@ spec fn has_each_column_once(names: [[u8]]) -> Bool {
     and names.count(name => name == "refund_cents") <= 1
 }
 
+// True if a header that speaks of cancellations or refunds has the column that they're read from.
+spec fn overlooks_no_column(names: [[u8]]) -> Bool {
+  every name in names {
+    (not name.contains("cancel") or names.any(it => it == "cancelled" or it == "canceled"))
+      and (not name.contains("refund") or names.any(it => it == "refund_cents"))
+  }
+}
+
 spec fn is_whole_row(line: [u8]) -> Bool {
   csv.is_record(line, ',', Int.max_value()) and not line.has('\r')
 }
@@ -109,7 +120,7 @@ spec fn is_whole_row(line: [u8]) -> Bool {
 fn read_names(header: Str, line: Size) -> List<Text> {
   proved require header != ""
   claim if succeeds { is_whole_row(header) and result == names_in(header) }
-  claim if succeeds { has_each_column_once(result) }
+  claim if succeeds { has_each_column_once(result) and overlooks_no_column(result) }
 
   names = read_cells(header, line).map(name => name.trim().lower_ascii())
   for column in columns {

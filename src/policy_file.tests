@@ -204,6 +204,32 @@ test "ignored columns change nothing, wherever they are and whatever names they 
     == [policy("2026-01-15", 12, 2400, :twenty_fourths)]
 }
 
+// What may come before or after the word in a column's name. None of them makes the proper name.
+const padding: List<Text> = ["", " ", "_on", "is_", "lation date", " cents", "\u{a0}", "\u{feff}"]
+
+test "a name that has cancel or refund in it is refused, unless the proper column is there" (
+  before: u8,
+  after: u8,
+  capitals: u8,
+  place: u8,
+) {
+  (word, proper) = each(("cancel", "cancelled"), ("cancel", "Canceled"), ("refund", "refund_cents"))
+  var name = copy padding[before % padding.size]
+  for at, letter in word.bytes {
+    name.push_char(Char(if ((capitals >> at) & 1) == 1 { letter.upper_ascii() } else { letter }))
+  }
+
+  name.add(padding[after % padding.size])
+  names = with_note(columns, place % 5, name)
+  cells = with_note(["2026-01-15", "12", "2400", "24ths"], place % 5, "1")
+  expect refused_line("\n{names}\n{cells}") == 2
+  expect parse("{names},{proper}\n{cells},") == [policy("2026-01-15", 12, 2400, :twenty_fourths)]
+
+  // The other optional column is no substitute.
+  other = if word == "cancel" { "refund_cents" } else { "cancelled" }
+  expect refused_line("{names},{other}\n{cells},") == 1
+}
+
 test "two identical lines are two policies" {
   line = "2026-01-15,12,100,daily\n"
   other = "2026-01-15,12,101,daily\n"
