@@ -26,6 +26,7 @@ period that crosses a month's end, rule 11 has to be changed to let Earned be ne
 7. The printed table and the picture, in either format, show the same figures.
 8. Each policy is read from the one column of each of the four names, and from the one column of
    cancellations and the one of refunds if there are any, whatever the other columns are called.
+   A header with `cancel` or `refund` in a name is refused if it lacks that column.
 9. A refused run prints no table, and leaves any old heatmap as it was.
 10. In every column of the roll-forward, Opening + Written − Earned − Returned = Closing, to the
     cent. Closing is the booked reserve, and the next month's Opening.

@@ -30,6 +30,15 @@ InvalidLine is Shown {
   fn text(self) -> LogLine { "line {@line}: {@problem.message}" }
 }
 
+// The header lacks an optional column, but has a name that may have been meant for it.
+pub data MisnamedColumn { line: Int, found: Text, expected: Text }
+
+MisnamedColumn is Shown {
+  fn text(self) -> LogLine {
+    "line {@line}: the header has no column {@expected}, but has {quoted_line(@found)}"
+  }
+}
+
 // Fails at the first line that's wrong, since a reserve that leaves a policy out would mislead.
 pub fn parse(text: Str) -> List<Policy> {
   spec filled = text.lines().filter(line => line != "")
@@ -122,19 +131,25 @@ fn read_names(header: Str, line: Size) -> List<Text> {
   claim if succeeds { is_whole_row(header) and result == names_in(header) }
   claim if succeeds { has_each_column_once(result) and overlooks_no_column(result) }
 
-  names = read_cells(header, line).map(name => name.trim().lower_ascii())
+  headings = read_cells(header, line)
+  names = headings.map(name => name.trim().lower_ascii())
   for column in columns {
     count = names.count(name => name == column)
     if count == 0 { fail InvalidLine { line, problem: :missing_column } }
     if count > 1 { fail InvalidLine { line, problem: :repeated_column } }
   }
 
-  if names.count(name => is_cancelled_column(name)) > 1 {
-    fail InvalidLine { line, problem: :two_cancelled }
+  cancellations = names.count(name => is_cancelled_column(name))
+  if cancellations > 1 { fail InvalidLine { line, problem: :two_cancelled } }
+  refunds = names.count(name => name == "refund_cents")
+  if refunds > 1 { fail InvalidLine { line, problem: :two_refunds } }
+
+  if cancellations == 0 and names.find_where(name => name.contains("cancel")) is some(at) {
+    fail MisnamedColumn { line, found: headings[at].trim(), expected: "cancelled" }
   }
 
-  if names.count(name => name == "refund_cents") > 1 {
-    fail InvalidLine { line, problem: :two_refunds }
+  if refunds == 0 and names.find_where(name => name.contains("refund")) is some(at) {
+    fail MisnamedColumn { line, found: headings[at].trim(), expected: "refund_cents" }
   }
 
   names

@@ -194,6 +194,15 @@ test "ignored columns change nothing, wherever they are and whatever names they 
 ) {
   var names: List<Text> = ["written", "term_months", "premium_cents", "method"]
   var cells: List<Text> = ["2026-01-15", "12", "2400", "24ths"]
+
+  // These two are only ignored beside the proper column.
+  for (other, proper) in [(Ignored.requested, "cancelled"), (Ignored.repaid, "refund_cents")] {
+    if others.any(((drawn, _)) => drawn == other) {
+      names.push(proper)
+      cells.push("")
+    }
+  }
+
   for (other, place) in others {
     at = place % (names.size + 1)
     names.insert(at, other.heading)
@@ -417,6 +426,7 @@ fn refused_line(text: Str) -> Int? {
   _ = parse(text) catch e {
     return match e {
       InvalidLine(invalid) => invalid.line
+      MisnamedColumn(misnamed) => misnamed.line
       csv.ParseError(invalid) => invalid.line
     }
   }
