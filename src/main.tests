@@ -555,6 +555,74 @@ test "a refund is used on the writing date, and later that month" with scenarios
   })
 }
 
+test "a refund may take back premium that was earned in an earlier month" with scenarios {
+  with_book(() => {
+    write_file(
+      "book.csv",
+      """
+        {refund_header}
+        2026-01-31,12,36500,daily,2026-02-02,36500
+        2026-01-31,12,36500,24ths,2026-02-02,36300
+        2026-01-01,12,36500,rule of 78,2026-07-01,18400
+
+        """,
+    )
+    expect run_command("book.csv --from 2026-01 --to 2026-07 --out map.svg --roll-forward")
+      == CommandResult {
+        stdout: """
+          Unearned premium at each month's end
+
+          Written   2026-01  2026-02  2026-03  2026-04  2026-05  2026-06  2026-07
+          2026-01  1,022.64   257.37   210.58   168.46   131.03    98.27     0.00
+          Reserve  1,022.64   257.37   210.58   168.46   131.03    98.27     0.00
+
+          Roll-forward of the reserve
+
+          Month      2026-01   2026-02  2026-03  2026-04  2026-05  2026-06  2026-07     Total
+          Opening       0.00  1,022.64   257.37   210.58   168.46   131.03    98.27      0.00
+          Written   1,095.00      0.00     0.00     0.00     0.00     0.00     0.00  1,095.00
+          Earned       72.36     37.27    46.79    42.12    37.43    32.76   -85.73    183.00
+          Returned      0.00    728.00     0.00     0.00     0.00     0.00   184.00    912.00
+          Closing   1,022.64    257.37   210.58   168.46   131.03    98.27     0.00      0.00
+
+          """,
+      }
+  })
+}
+
+test "a negative Earned or Total is printed with its sign" with scenarios {
+  with_book(() => {
+    write_file(
+      "book.csv",
+      """
+        {refund_header}
+        2026-01-31,12,1825,daily,2026-02-02,1825
+        2026-03-10,1,250000,rule of 78,2026-04-10,250000
+
+        """,
+    )
+    expect run_command("book.csv --from 2026-02 --to 2026-04 --out map.svg --roll-forward")
+      == CommandResult {
+        stdout: """
+          Unearned premium at each month's end
+
+          Written  2026-02  2026-03  2026-04
+          Reserve     0.00     0.00     0.00
+
+          Roll-forward of the reserve
+
+          Month     2026-02   2026-03    2026-04     Total
+          Opening     18.20      0.00       0.00     18.20
+          Written      0.00  2,500.00       0.00  2,500.00
+          Earned      -0.05  2,500.00  -2,500.00     -0.05
+          Returned    18.25      0.00   2,500.00  2,518.25
+          Closing      0.00      0.00       0.00      0.00
+
+          """,
+      }
+  })
+}
+
 test "a wrong refund stops the run, whatever the range" with scenarios {
   with_book(() => {
     command = "bad.csv --from 2026-01 --to 2026-02 --out map.svg{each("", " --roll-forward")}"
