@@ -170,6 +170,26 @@ test "a refund may be all that was unearned at the end of the month before, and 
   }
 }
 
+type Day = Int where 0 <= it <= 364
+type ShortTerm = Int where 1 <= it <= 14
+
+// This starts from a line of the file, since a drawn Policy only has the refunds that it allows.
+test "a cancelled policy may have any refund from zero to its premium, on any day of its term" (
+  day: Day,
+  term: ShortTerm,
+  premium: Cents,
+  method: Method,
+  days_covered: u16,
+  drawn: Cents,
+) {
+  written = earning.month("2027-01").first_day().plus_days(day) else panic("in range")
+  cover = written.through(written.plus_months(term) else panic("in range"))
+  stopped = each(cover[days_covered % cover.size], cover[cover.size - 1])
+  paid = each(0, drawn % max(premium, 1), premium)
+  expect parse("{refund_header}{written},{term},{premium},{method.label},{stopped},{paid}")
+    == [cancel(Policy { written, term, premium, method }, "{stopped}", paid)]
+}
+
 test "in the writing month, even the largest premium may be refunded whole" {
   most = Int.max_value()
   method = each(Method.all)
