@@ -1,17 +1,5 @@
 # Notes
 
-## Open question
-**May a refund take back premium that was earned in an earlier month?** The ticket on refunds allows
-any refund up to the premium, but rule 11 allows no negative earnings. Take a daily policy of 365.00
-for a year from 2026-01-01, which holds 306.00 at the end of February. If it's cancelled in March
-and refunded in full, it would earn −59.00 in March.
-
-The ticket doesn't name rule 11, so that rule stands. A refund stops the run, with exit 1 and its
-line, if it's more than the policy had unearned at the end of the month before its cancellation.
-Counting only that much would disagree with the ledger in silence. In the writing month, any
-refund up to the premium is accepted. If the ledger has such refunds, as it may after a cooling-off
-period that crosses a month's end, rule 11 has to be changed to let Earned be negative.
-
 ## Rules that must always hold
 1. A policy's unearned amount is a whole number of cents, from zero to its written premium.
 2. Once a policy is written, its unearned amount never rises as the valuation month advances.
@@ -30,8 +18,9 @@ period that crosses a month's end, rule 11 has to be changed to let Earned be ne
 9. A refused run prints no table, and leaves any old heatmap as it was.
 10. In every column of the roll-forward, Opening + Written − Earned − Returned = Closing, to the
     cent. Closing is the booked reserve, and the next month's Opening.
-11. No policy earns or returns a negative amount in any month. Over its life, the two add up to
-    exactly its premium.
+11. A policy earns a negative amount only in its month of cancellation, by as much as its refund
+    exceeds what was unearned at the end of the month before. It never returns a negative amount.
+    Over its life, what it earns and returns adds up to exactly its premium.
 12. A cancellation changes no amount for any month before its own.
 13. Asking for the roll-forward changes neither the reserve table nor the picture.
 14. A refund that's given is counted once, in the month of its policy's cancellation.

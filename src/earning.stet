@@ -28,8 +28,7 @@ pub data Policy {
 }
   where fits_calendar(written, term),
     if cancelled is some(ending) {
-      can_cancel(written, term, ending.day)
-        and (ending.refund else 0) <= refundable(written, term, premium, method, ending.day)
+      can_cancel(written, term, ending.day) and (ending.refund else 0) <= premium
     } else {
       true
     }
@@ -105,7 +104,6 @@ fn Share.of(self, premium: Cents) -> Cents {
   premium.mul_div(@left, @whole, :half_up) else panic("a share is at most the whole")
 }
 
-// This takes a policy's fields, and not the policy, so that Policy's own `where` can use it.
 fn unearned_share(written: Date, term: Term, method: Method, month: YearMonth) -> Share {
   require fits_calendar(written, term) and 0 <= written.year_month().months_until(month) < term
   claim 0 <= result.left < result.whole
@@ -240,16 +238,6 @@ fn Policy.returned_share(self, cancelled: Date) -> Share {
   }
 }
 
-// The most that a cancellation on that day can pay back: what was unearned at the end of the month
-// before, or the whole premium in the writing month. Any more would be earned as a negative amount.
-pub fn refundable(written: Date, term: Term, premium: Cents, method: Method, day: Date) -> Cents {
-  require can_cancel(written, term, day)
-
-  if day.year_month() == written.year_month() { return premium }
-  previous = day.year_month().plus_months(-1) else panic("it's after the writing month")
-  unearned_share(written, term, method, previous).of(premium)
-}
-
 // The premium that's returned in this month, which is zero unless it's the month of cancellation.
 pub fn Policy.returned(self, month: YearMonth) -> Cents {
   claim never panics
@@ -279,17 +267,15 @@ pub fn Policy.returned(self, month: YearMonth) -> Cents {
   @returned_share(ending.day).of(@premium)
 }
 
-// The methods' own returns keep to the same limit as a refund that's given.
-pub proof fn return_is_refundable(policy: Policy, day: Date) {
-  require policy.cancelled?.day == day
-  claim policy.returned(day.year_month())
-    <= refundable(policy.written, policy.term, policy.premium, policy.method, day)
+// Unlike a refund that's given, a method's own return is never more than was still unearned.
+pub proof fn return_was_unearned(policy: Policy, day: Date, previous: YearMonth) {
+  require policy.cancelled is some(ending) and ending.day == day and ending.refund is none
+  require policy.age(previous) >= 0 and previous.months_until(day.year_month()) == 1
+  claim policy.unearned(previous) is some(amount) and policy.returned(day.year_month()) <= amount
 
-  if policy.age(day.year_month()) > 0 and day.year_month().plus_months(-1) is some(previous) {
-    returned = policy.returned_share(day)
-    held = unearned_share(policy.written, policy.term, policy.method, previous)
-    rounding_keeps_order(returned, held, policy.premium)
-  }
+  returned = policy.returned_share(day)
+  held = unearned_share(policy.written, policy.term, policy.method, previous)
+  rounding_keeps_order(returned, held, policy.premium)
 }
 
 proof fn rounding_keeps_order(smaller: Share, larger: Share, premium: Cents) {

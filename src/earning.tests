@@ -115,15 +115,7 @@ test "a refund that's given is the return, under every method and on the writing
 test "a refund may be more than the method's share" {
   expect return_on("2026-01-31", policy("2026-01-15", 12, 7_800, :rule_of_78), 7_800) == 7_800
   expect return_on("2027-01-15", policy("2026-01-15", 12, 36_500, :daily), 1_400) == 1_400
-}
-
-test "what can be refunded is the premium in the writing month, and later what's still held" {
-  written = date("2026-01-15")
-  expect refundable(written, 12, 100, each(Method.all), date("2026-01-31")) == 100
-  expect refundable(written, 12, 36_500, :daily, date("2026-02-01")) == 34_800
-  expect refundable(written, 12, 2_400, :twenty_fourths, date("2026-03-31")) == 2_100
-  expect refundable(written, 12, 7_800, :rule_of_78, date("2027-01-15")) == 0
-  expect refundable(date("0000-01-01"), 1, 100, :daily, date("0000-01-02")) == 100
+  expect return_on("2027-01-15", policy("2026-01-15", 12, 36_500, :daily), 36_500) == 36_500
 }
 
 type ShortTerm = Int where 1 <= it <= 40

@@ -642,12 +642,8 @@ test "a wrong refund stops the run, whatever the range" with scenarios {
     write_file("bad.csv", "{refund_header},REFUND_CENTS\n{annual},2026-03-11,100,100\n")
     expect run_command(command)
       == failure("bad.csv: line 1: the header has more than one column refund_cents")
-
-    // The policy holds 306.00 at the end of February, so March would earn less than nothing.
-    write_file("bad.csv", "{refund_header}\n{annual},2026-03-11,30600\n{annual},2026-03-11,30601\n")
-    expect run_command(command) == failure(
-      "bad.csv: line 3: refund_cents is more than was unearned when the month of cancellation began"
-    )
+    write_file("bad.csv", "{refund_header}\n{annual},2026-03-11,36500\n{annual},2026-03-11,36501\n")
+    expect run_command(command) == failure("bad.csv: line 3: {bad_amount}")
     expect read_file("map.svg") is none
   })
 }

@@ -19,7 +19,6 @@ pub table Problem | message: LogLine {
   outside_term    | "cancelled must be from the writing date to the expiry date"
   bad_refund      | "refund_cents must be empty or a whole number of cents, from 0 to the premium"
   not_cancelled   | "refund_cents must be empty or 0 for a policy that isn't cancelled"
-  already_earned  | "refund_cents is more than was unearned when the month of cancellation began"
   line_break      | "a quoted value has to end on its own line"
   total_too_high  | "the premiums add up to more than 2^63 - 1 cents"
 }
@@ -226,10 +225,6 @@ fn parse_row(names: [Text], cells: [Text]) -> Policy {
   }
 
   if not earning.can_cancel(written, term, day) { fail Problem.outside_term }
-  if refund is some(paid) and paid > earning.refundable(written, term, premium, method, day) {
-    fail Problem.already_earned
-  }
-
   Policy { written, term, premium, method, cancelled: Frozen.of(Cancellation { day, refund }) }
 }
 

@@ -151,7 +151,7 @@ test "a policy that isn't cancelled has no refund, even in a file with no cancel
 }
 
 // Each is for a year from 2026-01-15.
-table Held   | premium: Cents | method: Method  | cancelled: Str | most: Cents {
+table Held   | premium: Cents | method: Method  | cancelled: Str | unearned: Cents {
   next_month | 36_500         | :daily          | "2026-02-01"   | 34_800
   by_halves  | 2_400          | :twenty_fourths | "2026-03-31"   | 2_100
   rounded_up | 100            | :rule_of_78     | "2026-02-28"   | 85
@@ -159,15 +159,13 @@ table Held   | premium: Cents | method: Method  | cancelled: Str | most: Cents {
   all_earned | 7_800          | :rule_of_78     | "2027-01-01"   | 0
 }
 
-test "a refund may be all that was unearned at the end of the month before, and no more" {
+test "a refund may be more than was unearned at the end of the month before, up to the premium" {
   held = each(Held.all)
   start = "{refund_header}2026-01-15,12,{held.premium},{held.method.label},{held.cancelled}"
-  expect parse("{start},{held.most}")
-    == [cancel(policy("2026-01-15", 12, held.premium, held.method), held.cancelled, held.most)]
-  expect parse("{start},{each(held.most + 1, held.premium)}") fails InvalidLine {
-    line: 2,
-    problem: :already_earned,
-  }
+  paid = each(held.unearned, held.unearned + 1, held.premium)
+  expect parse("{start},{paid}")
+    == [cancel(policy("2026-01-15", 12, held.premium, held.method), held.cancelled, paid)]
+  expect parse("{start},{held.premium + 1}") fails InvalidLine { line: 2, problem: :bad_refund }
 }
 
 type Day = Int where 0 <= it <= 364

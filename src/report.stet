@@ -7,7 +7,7 @@ import ./roll_forward { RollForward }
 type Money = Decimal(2)
 
 // Every cent is shown, so that a reader can add up a column and get its total.
-pub fn money(amount: Cents) -> Text { Money.units(amount).text().with_commas() }
+pub fn money(amount: Int) -> Text { Money.units(amount).text().with_commas() }
 
 pub fn render(reserves: Table, movements: RollForward?) -> Text {
   var text = reserve_text(reserves)

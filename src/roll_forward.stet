@@ -3,8 +3,9 @@ import time { Date, YearMonth }
 import ./earning { Cents, Policy, total_fits }
 import ./reserve { Table, held }
 
-// The movement of the reserve in one month, or over the whole range.
-pub data Column { opening: Cents, written: Cents, earned: Cents, returned: Cents, closing: Cents }
+// The movement of the reserve in one month, or over the whole range. Earned is negative if refunds
+// took back more than was earned.
+pub data Column { opening: Cents, written: Cents, earned: Int, returned: Cents, closing: Cents }
 
 spec fn Column.balances(self) -> Bool { @opening + @written - @earned - @returned == @closing }
 
@@ -79,11 +80,7 @@ fn month_column(policies: [Policy], month: YearMonth, opening: Cents, closing: C
   returned = add_up(policies, policy => policy.returned(month))
 
   proof parts_fit(policies, policy => opening_of(policy, month) + written_of(policy, month))
-  prove every policy in policies { earned_of(policy, month) >= 0 } by {
-    nothing_is_negative(policy, month)
-  }
-
-  prove policies.sum(policy => earned_of(policy, month)) >= 0
+  proof parts_fit(policies, policy => policy.returned(month) + held(policy, month))
 
   // Without this step, the proof takes a long search.
   prove opening + written - returned - closing
@@ -127,6 +124,13 @@ spec fn brought_in(policy: Policy, first: YearMonth, count: Int) -> Int {
   opening_of(policy, first) + if 0 <= -policy.age(first) < count { policy.premium } else { 0 }
 }
 
+// What a policy returns in the first `count` months.
+spec fn paid_out(policy: Policy, first: YearMonth, count: Int) -> Int {
+  ending = policy.cancelled else return 0
+  month = ending.day.year_month()
+  if 0 <= first.months_until(month) < count { policy.returned(month) } else { 0 }
+}
+
 // Explains the booked reserves in a table that was made from these policies.
 pub fn explain(policies: [Policy], booked: Table) -> RollForward {
   proved require total_fits(policies) and are_consecutive(booked.months)
@@ -159,14 +163,18 @@ pub fn explain(policies: [Policy], booked: Table) -> RollForward {
       and total.returned == columns.sum(done => done.returned)
       and total.closing == if at == 0 { opening } else { booked.reserves[at - 1] }
 
-    // No total is more than the opening and the written premium, where each policy counts once.
+    // No total can overflow, since each policy comes in once and is returned at most once.
     invariant total.balances()
     invariant total.opening + total.written == policies.sum(policy => brought_in(policy, first, at))
+    invariant total.returned == policies.sum(policy => paid_out(policy, first, at))
 
     column = month_column(policies, month, total.closing, booked.reserves[at])
     prove total.opening + total.written + column.written
       == policies.sum(policy => brought_in(policy, first, at + 1))
     proof parts_fit(policies, policy => brought_in(policy, first, at + 1))
+    prove total.returned + column.returned
+      == policies.sum(policy => paid_out(policy, first, at + 1))
+    proof parts_fit(policies, policy => paid_out(policy, first, at + 1) + held(policy, month))
     total.written += column.written
     total.earned += column.earned
     total.returned += column.returned
@@ -177,15 +185,25 @@ pub fn explain(policies: [Policy], booked: Table) -> RollForward {
   RollForward { months: booked.months, columns, total }
 }
 
-pub proof fn nothing_is_negative(policy: Policy, month: YearMonth) {
-  claim earned_of(policy, month) >= 0 and policy.returned(month) >= 0
+// A policy earns a negative amount only in its month of cancellation, by as much as its refund
+// exceeds what was unearned at the end of the month before. No return is negative.
+pub proof fn only_a_refund_takes_back(policy: Policy, month: YearMonth) {
+  claim policy.returned(month) >= 0
+  claim if policy.cancelled is some(ending)
+      and ending.day.year_month() == month
+      and policy.written.year_month() < month
+      and ending.refund is some(paid)
+      and paid > opening_of(policy, month) {
+    -earned_of(policy, month) == paid - opening_of(policy, month)
+  } else {
+    earned_of(policy, month) >= 0
+  }
 
-  if policy.cancelled is some(ending) and ending.day.year_month() == month {
-    // No return is above the limit, and whatever it leaves of that is earned.
-    limit_is_exact(policy, ending.day)
-    earning.return_is_refundable(policy, ending.day)
-  } else if month.plus_months(-1) is some(previous) {
+  if month.plus_months(-1) is some(previous) and policy.age(previous) >= 0 {
     earning.unearned_never_rises(policy, previous, month)
+    if policy.cancelled is some(ending) and ending.day.year_month() == month {
+      if ending.refund is none { earning.return_was_unearned(policy, ending.day, previous) }
+    }
   }
 }
 
@@ -238,12 +256,4 @@ pub proof fn refund_leaves_the_reserve(policy: Policy, other: Policy, month: Yea
   require Policy { ..policy, cancelled: none } == Policy { ..other, cancelled: none }
   require policy.cancelled?.day == other.cancelled?.day
   claim policy.unearned(month) == other.unearned(month)
-}
-
-// The limit on a refund is all that the policy brings to the month of its cancellation. So it rules
-// out just those refunds that would leave a negative amount earned.
-pub proof fn limit_is_exact(policy: Policy, day: Date) {
-  require policy.cancelled?.day == day
-  claim earning.refundable(policy.written, policy.term, policy.premium, policy.method, day)
-    == earned_of(policy, day.year_month()) + policy.returned(day.year_month())
 }

@@ -39,6 +39,18 @@ test "premiums that add up to 2^63 - 1 cents are exact, up to the calendar's las
   }
 }
 
+test "refunds that take back 2^63 - 1 cents are exact" {
+  most = Int.max_value()
+  policies = [
+    cancel(policy("2026-01-10", 1, most - 1, :rule_of_78), "2026-02-10", most - 1),
+    cancel(policy("2026-01-10", 2, 1, :rule_of_78), "2026-03-10", 1),
+  ]
+  expect explained(policies, "2026-02", "2026-03").total
+    == Column { opening: 0, written: 0, earned: -most, returned: most, closing: 0 }
+  expect explained(policies, "2026-01", "2026-03").total
+    == Column { opening: 0, written: most, earned: 0, returned: most, closing: 0 }
+}
+
 type Day = Int where 0 <= it <= 364
 type ShortTerm = Int where 1 <= it <= 14
 
@@ -84,14 +96,12 @@ test "a refund is counted once, in its own month, and only moves premium between
   in_force = Policy { written, term, premium, method }
   var expected = copy explained([cancel(in_force, "{stopped}")], "2026-12", "2029-03").columns
 
-  // The limit is all that the policy brings to its last month, so nothing is earned just there.
+  // A refund of more than the policy brings to its last month takes back what was earned.
   edit last = expected[month("2026-12").months_until(stopped.year_month())]
-  most = last.opening + last.written
-  expect earning.refundable(written, term, premium, method, stopped) == most
-
-  paid = each(0, drawn % (most + 1), most)
+  brought = last.opening + last.written
+  paid = each(0, drawn % (brought + 1), brought, drawn % (Int(premium) + 1), premium)
   last.returned = paid
-  last.earned = most - paid
+  last.earned = brought - paid
   refunded = explained([cancel(in_force, "{stopped}", paid)], "2026-12", "2029-03")
   expect refunded.columns == expected
   expect refunded.total

@@ -111,24 +111,29 @@ def with_cancellations(book):
 
 
 def with_refunds(book):
-    """Gives most policies a refund, up to all that they hadn't earned before their last month."""
+    """Gives most policies a refund, on either side of what they hadn't earned, up to the premium."""
 
     def pay(policy):
         if not policy.cancelled:
             return policy._replace(paid=0)
         _, earned, _, _ = to_date(policy, month_number(str(policy.cancelled)) - 1)
-        most = policy.premium - earned
-        choices = [0, refund(policy) * 9 // 10, random.randint(0, most), most]
+        held = policy.premium - earned
+        choices = [0, refund(policy) * 9 // 10, random.randint(0, held), held]
+        choices += [random.randint(held, policy.premium), policy.premium]
         return policy._replace(paid=random.choice(choices))
 
     return [pay(policy) if random.random() < 0.8 else policy for policy in book]
+
+
+def money(amount):
+    return f"{'-' if amount < 0 else ''}{abs(amount) // 100:,}.{abs(amount) % 100:02}"
 
 
 def cents(text):
     if text == "-":
         return None
     amount = int(text.replace(",", "").replace(".", ""))
-    assert text == f"{amount // 100:,}.{amount % 100:02}"
+    assert text == money(amount)
     return amount
 
 
