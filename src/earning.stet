@@ -60,8 +60,8 @@ pub spec fn total_fits(policies: [Policy]) -> Bool {
 
 // The first day without cover: the same day of the month as the writing date, or the month's last
 // day if it's too short for that.
-fn expiry_date(written: Date, term: Term) -> Date {
-  written.plus_months(term) else panic("a policy fits the calendar")
+fn Policy.expiry(self) -> Date {
+  @written.plus_months(@term) else panic("a policy fits the calendar")
 }
 
 // This is 0 in the writing month, and negative before it.
@@ -73,10 +73,12 @@ fn Policy.is_cancelled_by(self, month: YearMonth) -> Bool {
 
 // The unearned share in README.md's table, as (left, whole). It calls none of this module's code,
 // so that a slip there can't change both.
-spec fn stated_share(written: Date, n: Term, method: Method, month: YearMonth) -> (Int, Int) {
+spec fn stated_share(policy: Policy, month: YearMonth) -> (Int, Int) {
   opaque
+  written = policy.written
+  n = policy.term
   k = 12 * (month.year - written.year) + month.month - written.month
-  match method {
+  match policy.method {
     :daily => {
       first_covered = day_of_month(written.year, written.month, written.day)
       months = 12 * written.year + written.month - 1 + n
@@ -104,34 +106,34 @@ fn Share.of(self, premium: Cents) -> Cents {
   premium.mul_div(@left, @whole, :half_up) else panic("a share is at most the whole")
 }
 
-fn unearned_share(written: Date, term: Term, method: Method, month: YearMonth) -> Share {
-  require fits_calendar(written, term) and 0 <= written.year_month().months_until(month) < term
+fn Policy.unearned_share(self, month: YearMonth) -> Share {
+  require 0 <= @age(month) < @term
   claim 0 <= result.left < result.whole
 
   // The rule of 78 is stated without halving its sums of digits.
-  claim stated_share(written, term, method, month)
-    == if method is :rule_of_78 {
+  claim stated_share(self, month)
+    == if @method is :rule_of_78 {
       (2 * result.left, 2 * result.whole)
     } else {
       (result.left, result.whole)
     }
 
-  age = written.year_month().months_until(month)
-  match method {
+  age = @age(month)
+  match @method {
     // The writing date and the valuation date are both earned days.
     :daily => {
-      expiry = expiry_date(written, term)
+      expiry = @expiry()
       Share {
         left: max(time.days_between(month.last_day(), expiry) - 1, 0),
-        whole: time.days_between(written, expiry),
+        whole: time.days_between(@written, expiry),
       }
     }
 
     // Cover is taken to start in the middle of the writing month, so this counts half months.
-    :twenty_fourths => Share { left: 2 * (term - age) - 1, whole: 2 * term }
+    :twenty_fourths => Share { left: 2 * (@term - age) - 1, whole: 2 * @term }
 
     // The months weigh term, term - 1, … 1, starting with the writing month.
-    :rule_of_78 => Share { left: sum_of_digits(term - age - 1), whole: sum_of_digits(term) }
+    :rule_of_78 => Share { left: sum_of_digits(@term - age - 1), whole: sum_of_digits(@term) }
   }
 }
 
@@ -155,13 +157,13 @@ pub fn Policy.unearned(self, month: YearMonth) -> Cents? {
   claim if @cancelled is some(ending) and ending.day <= month.last_day() {
     result == 0
   } else if result is some(amount) {
-    (left, whole) = stated_share(@written, @term, @method, month)
+    (left, whole) = stated_share(self, month)
     -whole < 2 * (amount * whole - @premium * left) <= whole
   }
 
   if @age(month) < 0 { return none }
   if @age(month) >= @term or @is_cancelled_by(month) { return 0 }
-  unearned_share(@written, @term, @method, month).of(@premium)
+  @unearned_share(month).of(@premium)
 }
 
 pub proof fn unearned_never_rises(policy: Policy, earlier: YearMonth, later: YearMonth) {
@@ -178,8 +180,8 @@ pub proof fn unearned_never_rises(policy: Policy, earlier: YearMonth, later: Yea
 proof fn share_never_rises(policy: Policy, earlier: YearMonth, later: YearMonth) {
   require 0 <= policy.age(earlier) <= policy.age(later) < policy.term
 
-  spec before = unearned_share(policy.written, policy.term, policy.method, earlier)
-  spec after = unearned_share(policy.written, policy.term, policy.method, later)
+  spec before = policy.unearned_share(earlier)
+  spec after = policy.unearned_share(later)
   claim after.whole == before.whole and after.left <= before.left
 }
 
@@ -220,7 +222,7 @@ fn Policy.returned_share(self, cancelled: Date) -> Share {
   age = @age(cancelled.year_month())
   match @method {
     :daily => {
-      expiry = expiry_date(@written, @term)
+      expiry = @expiry()
       Share {
         left: time.days_between(cancelled, expiry),
         whole: time.days_between(@written, expiry),
@@ -274,7 +276,7 @@ pub proof fn return_was_unearned(policy: Policy, day: Date, previous: YearMonth)
   claim policy.unearned(previous) is some(amount) and policy.returned(day.year_month()) <= amount
 
   returned = policy.returned_share(day)
-  held = unearned_share(policy.written, policy.term, policy.method, previous)
+  held = policy.unearned_share(previous)
   rounding_keeps_order(returned, held, policy.premium)
 }
 
