@@ -703,6 +703,55 @@ test "a name like cancel_reason is ignored beside the proper column" with scenar
   })
 }
 
+test "a mistyped year shows on standard error, whatever the range" with scenarios {
+  with_book(() => {
+    write_file(
+      "book.csv",
+      """
+        {refund_header}
+        2026-01-31,12,36500,daily,2026-02-02,36500
+        2062-01-01,12,36500,daily,,
+        0026-01-01,12,36500,daily,,
+
+        """,
+    )
+    expect run_command("book.csv --from 2026-01 --to 2026-02 --out map.svg") == CommandResult {
+      stdout: """
+        Unearned premium at each month's end
+
+        Written  2026-01  2026-02
+        2026-01   364.00     0.00
+        Reserve   364.00     0.00
+
+        """,
+      stderr: "policies: 3, cancelled: 1, premium: 1,095.00, written: 0026-01-01 to 2062-01-01\n",
+    }
+  })
+}
+
+test "a file that's cut short shows in the premium on standard error" with scenarios {
+  with_book(() => {
+    write_file("book.csv", "written,term_months,method,premium_cents\n2026-01-01,12,daily,365")
+    expect run_command("book.csv --from 2026-01 --to 2026-02 --out map.svg") == CommandResult {
+      stdout: """
+        Unearned premium at each month's end
+
+        Written  2026-01  2026-02
+        2026-01     3.34     3.06
+        Reserve     3.34     3.06
+
+        """,
+      stderr: "policies: 1, cancelled: 0, premium: 3.65, written: 2026-01-01 to 2026-01-01\n",
+    }
+
+    write_file("book.csv", "written,term_months,method,premium_cents\n")
+    expect run_command("book.csv --from 2026-01 --to 2026-01 --out map.svg") == CommandResult {
+      stdout: "Unearned premium at each month's end\n\nWritten  2026-01\nReserve     0.00\n",
+      stderr: "policies: 0, cancelled: 0, premium: 0.00\n",
+    }
+  })
+}
+
 test "the help mentions the roll-forward and the optional columns" with scenarios {
   with_book(() => {
     help = run_command("--help")
