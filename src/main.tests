@@ -752,6 +752,46 @@ test "a file that's cut short shows in the premium on standard error" with scena
   })
 }
 
+// There are few of these, so that a drawn file often repeats one. Some are in no month of the
+// range.
+table Entry | written: Str | premium: Int | cancelled: Str | refund: Str {
+  in_force  | "2026-01-15" | 36_500       | ""             | ""
+  same_day  | "2026-01-15" | 1            | "2026-01-15"   | ""
+  refunded  | "2026-01-02" | 100_000      | "2026-02-10"   | "100000"
+  free      | "2026-02-28" | 0            | ""             | "0"
+  ancient   | "0026-12-31" | 250          | "0027-12-31"   | "0"
+  to_come   | "2062-01-01" | 99_999_999   | "2062-06-01"   | ""
+}
+
+test "the line on standard error counts each of the file's policies once" (
+  lines: List<Entry?>,
+  rolls_forward: Bool,
+) with scenarios {
+  var text = "{refund_header}\n"
+  for line in lines {
+    if line is some(it) {
+      text.add("{it.written},12,{it.premium},daily,{it.cancelled},{it.refund}")
+    }
+
+    text.add("\n")
+  }
+
+  entries = lines.filter_map(line => line)
+  cents = entries.sum(it => it.premium)
+  var expected = "policies: {entries.size}, cancelled: {entries.count(it => it.cancelled != "")}"
+    + ", premium: {(cents / 100).with_commas()}.{(cents % 100).zero_pad(2)}"
+  dates = entries.map(it => "{it.written}").sorted()
+  if not dates.is_empty() {
+    expected.add(", written: {dates[0]} to {dates[dates.size - 1]}")
+  }
+
+  with_book(() => {
+    write_file("book.csv", text)
+    outcome = run_command("book.csv {quarter}{if rolls_forward { " --roll-forward" } else { "" }}")
+    expect outcome.exit_code == 0 and outcome.stderr == "{expected}\n"
+  })
+}
+
 test "the help mentions the roll-forward and the optional columns" with scenarios {
   with_book(() => {
     help = run_command("--help")

@@ -137,6 +137,18 @@ def cents(text):
     return amount
 
 
+def output_of(command, policies):
+    """Returns what a run prints, having checked that its summary is of the whole book."""
+    ended = subprocess.run(command, check=True, capture_output=True, text=True)
+    cancelled = sum(policy.cancelled is not None for policy in policies)
+    premium = money(sum(policy.premium for policy in policies))
+    dates = [policy.written for policy in policies]
+    span = f", written: {min(dates)} to {max(dates)}" if dates else ""
+    summary = f"policies: {len(policies)}, cancelled: {cancelled}, premium: {premium}{span}\n"
+    assert ended.stderr == summary
+    return ended.stdout
+
+
 def run(policies, first, last, out):
     """Returns the printed months, rows and totals, having checked that each column adds up."""
     with open("book.csv", "w") as book:
@@ -151,7 +163,7 @@ def run(policies, first, last, out):
             book.write("written,term_months,premium_cents,method\n")
             book.writelines("%s,%d,%d,%s\n" % policy[:4] for policy in policies)
     command = [os.environ["PROGRAM"], "book.csv", "--from", first, "--to", last, "--out", out]
-    printed = subprocess.run(command, check=True, stdout=subprocess.PIPE, text=True).stdout
+    printed = output_of(command, policies)
     header, *body, footer = [line.split() for line in printed.splitlines()[2:]]
     months = [month_number(text) for text in header[1:]]
     assert months == list(range(month_number(first), month_number(last) + 1))
@@ -176,8 +188,8 @@ def audit_amounts(policies, months, rows):
 def audit_roll_forward(policies, first, last):
     """Works each column out from the amounts to date at its two ends, for the book last run."""
     command = [os.environ["PROGRAM"], "book.csv", "--from", first, "--to", last, "--out"]
-    plain = subprocess.check_output(command + ["plain.svg"], text=True)
-    printed = subprocess.check_output(command + ["rolled.svg", "--roll-forward"], text=True)
+    plain = output_of(command + ["plain.svg"], policies)
+    printed = output_of(command + ["rolled.svg", "--roll-forward"], policies)
     assert filecmp.cmp("plain.svg", "rolled.svg", shallow=False)
     before, table = printed.split("\nRoll-forward of the reserve\n\n")
     assert before == plain
