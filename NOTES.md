@@ -25,6 +25,8 @@
 13. Asking for the roll-forward changes neither the reserve table nor the picture.
 14. A refund that's given is counted once, in the month of its policy's cancellation.
 15. A refund changes no amount in the reserve table or the heatmap.
+16. The line on standard error counts each of the file's policies once, whatever the range. Every
+    run that prints a table and succeeds writes it, and no refused run does.
 
 ## Other rules that a user would notice
 - A policy has no amount before its writing month, which isn't the same as zero. So its amount never
@@ -60,5 +62,7 @@
 - With up to 18 valuation months, each cell shows its amount. With more, the cells are plain squares.
 - The heatmap replaces any file of that name, apart from the file of policies. It's saved before the
   table is printed, and if it can't be saved, nothing is printed.
+- The line on standard error comes after the table. If it can't be written, the run exits with 1,
+  though the heatmap is saved and the table is printed.
 - A run that's interrupted while it saves leaves the old heatmap as it was, and a hidden file ending
   in `.saving~` beside it, until the next save under that name.

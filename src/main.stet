@@ -8,6 +8,7 @@ import ./ppm
 import ./report
 import ./reserve { Table }
 import ./roll_forward
+import ./summary
 import ./svg
 
 // Prints the unearned premium reserve by writing month and valuation month, and saves it as a
@@ -27,6 +28,12 @@ data Options {
 
 Options is cli.Cli {
   policies as "POLICIES", first as "--from YYYY-MM", last as "--to YYYY-MM", out as "-o --out FILE"
+}
+
+fn Options.valuation_months(self) -> List<YearMonth> {
+  claim result == @first.through(@last) and roll_forward.are_consecutive(result)
+
+  @first.through(@last)
 }
 
 type Format = svg | ppm
@@ -97,6 +104,18 @@ fn main() -> u8 {
   claim before ppm.write(picture, _) { is_the_heatmap(picture) }
   claim before io.write_stdout(bytes) { last report.render returned text and bytes == text.bytes }
 
+  // The summary is of all the table's policies. It's written at most once, after the table.
+  claim before summary.summarize(policies) {
+    last reserve.tabulate(given, _) returned _ and given == policies
+  }
+
+  claim before report.summary_line(shown) { last summary.summarize returned made and made == shown }
+  claim before Stderr.write(bytes) {
+    io.write_stdout returned _ and last report.summary_line returned line and bytes == line.bytes
+  }
+
+  claim Stderr.write.calls.size <= 1
+
   // The only file that's written is the one after --out, and never if that's the file of policies.
   claim never uses files except [files.read, io.save_with]
   claim before io.save_with(path, _, _) {
@@ -106,9 +125,10 @@ fn main() -> u8 {
   }
 
   // Unless it only answers the command line, as for --help, an exit code of 0 means that the
-  // heatmap was saved and the table was printed.
+  // heatmap was saved and the table and the summary were printed.
   claim if succeeds and result == 0 {
-    cli.report called or (io.save_with returned _ and io.write_stdout returned _)
+    cli.report called
+      or (io.save_with returned _ and io.write_stdout returned _ and Stderr.write returned :done)
   }
 
   options = cli.read<Options>("unearned") catch e { return cli.report(e) }
@@ -122,13 +142,18 @@ fn main() -> u8 {
     return io.report(1, "unearned: {options.policies}: {e}")
   }
 
-  reserves = reserve.tabulate(policies, options.first.through(options.last))
+  reserves = reserve.tabulate(policies, options.valuation_months())
   movements = if options.roll_forward { roll_forward.explain(policies, reserves) } else { none }
 
   // Saving comes first, since a reader such as `head` ends the program by closing the pipe.
   save_heatmap(reserves, format, options.out.path()) catch e { return io_error(e) }
   io.write_stdout(report.render(reserves, movements)) catch e { return io_error(e) }
-  0
+
+  // If standard error can't be written, the exit code is the only way left to say so.
+  match Stderr.write(report.summary_line(summary.summarize(policies))) {
+    :done => 0
+    :failed(_) => 1
+  }
 }
 
 fn usage_error(message: LogLine) -> u8 { cli.report(cli.invalid("unearned", message)) }

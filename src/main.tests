@@ -19,6 +19,9 @@ const printed = """
 
   """
 
+const book_summary =
+  "policies: 4, cancelled: 0, premium: 3,865.01, written: 2025-12-01 to 2026-03-10\n"
+
 const cancelled_book = """
   written,term_months,premium_cents,method,cancelled
   2026-01-15,12,36500,daily,2026-03-10
@@ -38,6 +41,9 @@ const cancelled_printed = """
 
   """
 
+const cancelled_summary =
+  "policies: 4, cancelled: 3, premium: 3,573.00, written: 2026-01-15 to 2026-02-10\n"
+
 const quarter = "--from 2026-01 --to 2026-03 --out map.svg"
 
 fn with_book(scene: fn()) {
@@ -51,12 +57,13 @@ fn failure(message: Str) -> CommandResult {
 fn expect_usage_error(arguments: Str, message: Str) {
   outcome = run_command(arguments)
   expect outcome.exit_code == 2 and outcome.stdout == ""
-  expect outcome.stderr.contains(message)
+  expect outcome.stderr.contains(message) and not outcome.stderr.contains("policies: ")
 }
 
 test "prints the reserve table and saves the heatmap" with scenarios {
   with_book(() => {
-    expect run_command("book.csv {quarter}") == CommandResult { stdout: printed }
+    expect run_command("book.csv {quarter}")
+      == CommandResult { stdout: printed, stderr: book_summary }
     saved = read_file("map.svg") else panic("it wasn't saved")
     expect saved.starts_with("<svg ") and saved.ends_with("</svg>\n")
     expect saved.contains(">2,903.29</text>")
@@ -66,7 +73,7 @@ test "prints the reserve table and saves the heatmap" with scenarios {
 test "saves a PPM if the name ends in that" with scenarios {
   with_book(() => {
     expect run_command("book.csv --from 2026-01 --to 2026-03 -o map.PPM")
-      == CommandResult { stdout: printed }
+      == CommandResult { stdout: printed, stderr: book_summary }
     saved = read_file_bytes("map.PPM") else panic("it wasn't saved")
     expect saved.starts_with("P6\n")
   })
@@ -165,6 +172,7 @@ test "quoted values on one line are read, with CRLF endings and empty lines" wit
         Reserve   348.00   386.00
 
         """,
+      stderr: "policies: 3, cancelled: 0, premium: 493.00, written: 2026-01-15 to 2026-02-10\n",
     }
   })
 }
@@ -189,6 +197,7 @@ test "ignored columns may share a name, but the four that are read may not" with
         Reserve    23.00   358.00
 
         """,
+      stderr: "policies: 2, cancelled: 0, premium: 389.00, written: 2026-01-15 to 2026-02-01\n",
     }
 
     write_file(
@@ -224,6 +233,7 @@ test "a range of 600 months is accepted" with scenarios {
     expect run_command("one.csv --from 2026-01 --to 2075-12 --out map.svg") == CommandResult {
       stdout: "Unearned premium at each month's end\n\n"
         + "Written{months}\n2026-01{amounts}\nReserve{amounts}\n",
+      stderr: "policies: 1, cancelled: 0, premium: 24.00, written: 2026-01-15 to 2026-01-15\n",
     }
   })
 }
@@ -277,7 +287,7 @@ test "a cancelled policy leaves the reserve at the end of its month" with scenar
     write_file("cancelled.csv", cancelled_book)
     expect run_command(
       "cancelled.csv --from 2026-01 --to 2026-04 --out {each("map.ppm", "map.svg")}"
-    ) == CommandResult { stdout: cancelled_printed }
+    ) == CommandResult { stdout: cancelled_printed, stderr: cancelled_summary }
   })
 }
 
@@ -319,6 +329,7 @@ test "the roll-forward follows the table, and changes neither it nor the picture
         Closing   2,648.00  3,160.00  2,512.00    552.00    552.00
 
         """,
+      stderr: cancelled_summary,
     }
 
     saved = read_file_bytes("{out}") else panic("it wasn't saved")
@@ -358,6 +369,7 @@ test "the roll-forward needs no cancellations, and opens with the month before" 
           Closing    303.00   275.00  275.00
 
           """,
+        stderr: "policies: 4, cancelled: 0, premium: 1,438.00, written: 2025-01-20 to 2026-03-01\n",
       }
   })
 }
@@ -396,6 +408,7 @@ test "a policy may be cancelled on its writing date, or later that month" with s
           Closing      0.00     46.00     46.00
 
           """,
+        stderr: "policies: 6, cancelled: 5, premium: 2,993.00, written: 2026-01-15 to 2026-02-15\n",
       }
   })
 }
@@ -436,6 +449,7 @@ test "a policy may be cancelled at either end of a month, or on its expiry date"
           Closing   3,703.76  3,083.00     21.00     21.00
 
           """,
+        stderr: "policies: 7, cancelled: 7, premium: 4,098.01, written: 2025-11-01 to 2026-02-01\n",
       }
   })
 }
@@ -460,10 +474,12 @@ test "a refund is returned as it was paid, and changes no table or picture" with
       Reserve  1,002.00   918.00   550.00     0.00
 
       """
+    stderr = "policies: 2, cancelled: 2, premium: 1,095.00, written: 2026-01-01 to 2026-01-01\n"
     write_file("paid.csv", paid)
     write_file("ignored.csv", paid.replace("refund_cents", "note"))
-    expect run_command("ignored.csv {range} ignored_{out}") == CommandResult { stdout: reserves }
-    expect run_command("paid.csv {range} {out}") == CommandResult { stdout: reserves }
+    expect run_command("ignored.csv {range} ignored_{out}")
+      == CommandResult { stdout: reserves, stderr }
+    expect run_command("paid.csv {range} {out}") == CommandResult { stdout: reserves, stderr }
     saved = read_file_bytes("{out}") else panic("it wasn't saved")
     expect read_file_bytes("ignored_{out}") == saved
 
@@ -480,6 +496,7 @@ test "a refund is returned as it was paid, and changes no table or picture" with
         Closing   1,002.00    918.00   550.00     0.00      0.00
 
         """,
+      stderr,
     }
   })
 }
@@ -517,6 +534,7 @@ test "a refund of zero returns nothing, and one before the range isn't counted" 
           Closing   3,750.00  1,350.00    700.00    700.00
 
           """,
+        stderr: "policies: 4, cancelled: 3, premium: 4,745.00, written: 2025-12-01 to 2026-02-01\n",
       }
   })
 }
@@ -551,6 +569,7 @@ test "a refund is used on the writing date, and later that month" with scenarios
           Closing      0.00      0.00      0.00
 
           """,
+        stderr: "policies: 3, cancelled: 3, premium: 1,520.00, written: 2026-01-15 to 2026-02-10\n",
       }
   })
 }
@@ -586,6 +605,7 @@ test "a refund may take back premium that was earned in an earlier month" with s
           Closing   1,022.64    257.37   210.58   168.46   131.03    98.27     0.00      0.00
 
           """,
+        stderr: "policies: 3, cancelled: 3, premium: 1,095.00, written: 2026-01-01 to 2026-01-31\n",
       }
   })
 }
@@ -619,6 +639,7 @@ test "a negative Earned or Total is printed with its sign" with scenarios {
           Closing      0.00      0.00       0.00      0.00
 
           """,
+        stderr: "policies: 2, cancelled: 2, premium: 2,518.25, written: 2026-01-31 to 2026-03-10\n",
       }
   })
 }
@@ -699,6 +720,7 @@ test "a name like cancel_reason is ignored beside the proper column" with scenar
         Closing    564.00   210.00   190.00  190.00
 
         """,
+      stderr: "policies: 2, cancelled: 1, premium: 605.00, written: 2026-01-01 to 2026-01-10\n",
     }
   })
 }

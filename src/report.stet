@@ -1,8 +1,9 @@
-// The reserve table and the roll-forward as text.
+// The reserve table, the roll-forward and the file's summary as text.
 import unicode
 import ./earning { Cents }
 import ./reserve { Table }
 import ./roll_forward { RollForward }
+import ./summary { Summary }
 
 type Money = Decimal(2)
 
@@ -13,6 +14,15 @@ pub fn render(reserves: Table, movements: RollForward?) -> Text {
   var text = reserve_text(reserves)
   if movements is some(rolled) { text.add("\n{roll_forward_text(rolled)}") }
   text
+}
+
+pub fn summary_line(file: Summary) -> Text {
+  totals = "policies: {file.policies}, cancelled: {file.cancelled}, premium: {money(file.premium)}"
+  if file.earliest is some(first) and file.latest is some(last) {
+    "{totals}, written: {first} to {last}\n"
+  } else {
+    "{totals}\n"
+  }
 }
 
 fn reserve_text(reserves: Table) -> Text {

@@ -55,7 +55,7 @@ spec fn is_column_of(column: Column, policies: [Policy], month: YearMonth) -> Bo
     and column.closing == policies.sum(policy => held(policy, month))
 }
 
-spec fn are_consecutive(months: [YearMonth]) -> Bool {
+pub spec fn are_consecutive(months: [YearMonth]) -> Bool {
   months.size > 0 and every at, month in months { months[0].months_until(month) == at }
 }
 

@@ -388,3 +388,11 @@ book = with_refunds(book)
 assert run(book, "2026-01", "2026-03", "map.svg") == reserves
 assert filecmp.cmp("no_refunds.svg", "map.svg", shallow=False)
 audit_roll_forward(book, "2026-01", "2026-03")
+
+# A run doesn't succeed without its summary, and has none if its table is lost.
+command = [os.environ["PROGRAM"], *"book.csv --from 2026-01 --to 2026-01 --out map.svg".split()]
+unread, closed_pipe = os.pipe()
+os.close(unread)
+assert subprocess.run(command, stdout=subprocess.DEVNULL, stderr=closed_pipe).returncode == 1
+ended = subprocess.run(command, stdout=closed_pipe, stderr=subprocess.PIPE, text=True)
+assert ended.returncode == 1 and "policies: " not in ended.stderr
