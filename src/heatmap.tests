@@ -1,5 +1,6 @@
 import ./earning { month, policy }
 import ./reserve { sample_table }
+import ./scale { contrast }
 
 fn label_of(picture: Drawing, text: Str) -> Label {
   picture.labels.filter(label => label.text == text).last() else panic("no such label")
@@ -88,6 +89,21 @@ test "a long range has plain cells, with each column's month and reserve turned"
   expect turned[0].y < y < turned[1].y
   expect color_at(picture, x, y) == scale.shade(4_300, 4_700)
   expect picture.labels.count(label => label.text == "43.00") == 1
+}
+
+test "a small cell doesn't look empty beside a large one" {
+  policies = [
+    policy("2026-01-01", 12, 500_000_000, :daily),
+    policy("2026-02-01", 12, 1_900_000, :daily),
+  ]
+  reserves = reserve.tabulate(policies, month("2026-01").through(month("2027-12")))
+  expect reserves.rows[1].cells[1] == 1_754_247 and reserves.rows[1].cells[11] == 161_370
+  picture = draw(reserves)
+  grid = grid_for(reserves)
+  colors = List.filled_by(24, column => color_at(picture, grid.x(column), grid.y(1)))
+  expect colors[0] == scale.white
+  for color in colors[12..] { expect color.hex() == "#eef5f9" }
+  for color in colors[1..12] { expect contrast(colors[12], color) >= 1.2 }
 }
 
 fn are_apart(a: Rectangle, b: Rectangle) -> Bool {

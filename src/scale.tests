@@ -1,3 +1,18 @@
+// The WCAG contrast ratio, which is below 1 if the first is the darker. It calls none of this
+// module's code.
+pub fn contrast(lighter: Color, darker: Color) -> F64 {
+  (relative_luminance(lighter) + 0.05) / (relative_luminance(darker) + 0.05)
+}
+
+fn relative_luminance(color: Color) -> F64 {
+  0.2126 * linear(color.red) + 0.7152 * linear(color.green) + 0.0722 * linear(color.blue)
+}
+
+fn linear(channel: u8) -> F64 {
+  level = F64(channel) / 255
+  if level <= 0.04045 { level / 12.92 } else { ((level + 0.055) / 1.055).pow(2.4) }
+}
+
 test "the scale runs from the first stop to the last" {
   largest = each(1, 255, 1_000_003, Int.max_value())
   expect shade(0, largest) == Color { red: 0xee, green: 0xf5, blue: 0xf9 }
