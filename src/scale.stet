@@ -16,16 +16,25 @@ pub fn Color.is_no_lighter_than(self, other: Color) -> Bool {
   @red <= other.red and @green <= other.green and @blue <= other.blue
 }
 
+// True if it's the darker by a WCAG contrast ratio of at least 1.2.
+fn Color.is_plainly_darker_than(self, other: Color) -> Bool {
+  (other.luminance() + 0.05) / (@luminance() + 0.05) >= 1.2
+}
+
 const darkest_step = 255
 type Step = Int where 0 <= it <= darkest_step
 
-// The blending is in floats, so the order of its results is checked, as the program is built.
-type Ramp = List<Color> where it.size == darkest_step + 1 and darkens(it)
+// The blending is in floats, so its results are checked, as the program is built.
+type Ramp = List<Color> where it.size == darkest_step + 1 and darkens(it) and sets_zero_apart(it)
 
 fn darkens(colors: [Color]) -> Bool {
   every i in 0..colors.size {
     every j in i..colors.size { colors[j].is_no_lighter_than(colors[i]) }
   }
+}
+
+fn sets_zero_apart(colors: [Color]) -> Bool {
+  every i in 1..colors.size { colors[i].is_plainly_darker_than(colors[0]) }
 }
 
 // No channel may rise from one stop to the next.
@@ -71,6 +80,11 @@ pub fn shade(amount: Cents, largest: Cents) -> Color {
 pub proof fn larger_is_never_lighter(smaller: Cents, larger: Cents, largest: Cents) {
   require smaller <= larger <= largest
   claim shade(larger, largest).is_no_lighter_than(shade(smaller, largest))
+}
+
+pub proof fn premium_never_looks_like_none(amount: Cents, largest: Cents) {
+  require 0 < amount <= largest
+  claim shade(amount, largest).is_plainly_darker_than(shade(0, largest))
 }
 
 // Relative luminance, as WCAG defines it.

@@ -27,6 +27,16 @@ test "every tenth of the scale is plainly darker than the one before" {
   expect shade(tenth, 10).luminance() < 0.9 * shade(tenth - 1, 10).luminance()
 }
 
+test "any amount above zero is plainly darker than zero, and than a blank cell" (
+  a: Cents,
+  b: Cents,
+) {
+  largest = max(a, b)
+  amount = each(min(a, b), min(1, largest))
+  empty = each(shade(0, largest), white)
+  expect amount == 0 or contrast(empty, shade(amount, largest)) >= 1.2
+}
+
 test "text has a contrast of 4.5 or more on every shade" {
   for color in ramp {
     paper = color.luminance() + 0.05

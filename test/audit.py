@@ -12,6 +12,7 @@ from itertools import product
 from xml.etree import ElementTree
 
 SVG = "{http://www.w3.org/2000/svg}"
+ZERO_SHADE = bytes.fromhex("eef5f9")
 Policy = namedtuple("Policy", "written term premium method cancelled paid", defaults=[None, None])
 Box = namedtuple("Box", "x y width height color")
 Label = namedtuple("Label", "x y text anchor dot is_turned color")
@@ -241,6 +242,12 @@ def is_no_lighter(color, other):
     return all(mine <= theirs for mine, theirs in zip(color, other))
 
 
+def luminance(color):
+    levels = [channel / 255 for channel in color]
+    r, g, b = [it / 12.92 if it <= 0.04045 else ((it + 0.055) / 1.055) ** 2.4 for it in levels]
+    return 0.2126 * r + 0.7152 * g + 0.0722 * b
+
+
 def audit_legend(boxes, labels, largest):
     """Returns the bar's colors from left to right, having checked their order and its ticks."""
     bar = [boxes[0]]
@@ -298,6 +305,11 @@ def audit_heatmap(boxes, labels, months, rows, totals):
     for (smaller, lighter), (larger, darker) in zip(shades, shades[1:]):
         assert is_no_lighter(darker, lighter) and (smaller < larger or lighter == darker)
 
+    # Zero has its own shade, and any other amount is darker by a WCAG contrast ratio of 1.2.
+    for amount, color in shades:
+        contrast = (luminance(ZERO_SHADE) + 0.05) / (luminance(color) + 0.05)
+        assert contrast >= 1.2 if amount else color == ZERO_SHADE
+
 
 def audit_ppm(size, boxes, labels):
     """Paints the SVG again, and expects the same pixels. Of a caption, it only checks the ink."""
@@ -345,6 +357,12 @@ for book, first, last in [
     # Every line three times over, with the most columns that show amounts and then one more.
     (sorted(random_book(40, 2026, 1) * 3), "2026-01", "2027-06"),
     (sorted(random_book(40, 2026, 1) * 3), "2026-01", "2027-07"),
+    # A few cents beside millions.
+    (
+        [Policy(date(2026, 1, 1), 12, 10**9, "daily"), Policy(date(2026, 2, 1), 12, 9, "daily")],
+        "2026-01",
+        "2027-12",
+    ),
     # Fewer cents than the legend has slices, and then nothing at all.
     ([Policy(date(2028, 2, 29), 12, 3, "rule of 78")], "2028-01", "2029-02"),
     ([], "2026-01", "2026-01"),
