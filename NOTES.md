@@ -8,7 +8,8 @@
 4. Each column's cells sum exactly to that month's booked reserve, which is the sum of the
    per-policy amounts. Every policy is counted once, in the row of its writing month.
 5. A larger amount is never shaded lighter than a smaller one. The cells and the legend share one
-   scale, and each cell is shaded by its own amount.
+   scale, and each cell is shaded by its own amount. A cell that holds premium never looks like one
+   that holds none: it's darker than zero by a WCAG contrast ratio of at least 1.2.
 6. A policy that can't be read stops the run. It's never left out of the reserve in silence. In an
    accepted file, every line after the header that isn't empty is exactly one policy in the reserve.
 7. The printed table and the picture, in either format, show the same figures.
@@ -57,8 +58,8 @@
 - A header that repeats one of the four names, `refund_cents`, or `cancelled` in either spelling, is
   refused, even in another case or with spaces around it, and even if the two columns agree. Ignored
   columns may share a name, or have none.
-- The color scale is linear from zero to the picture's own largest cell, so shades can't be compared
-  between pictures.
+- Above zero, the color scale is linear up to the picture's own largest cell, so shades can't be
+  compared between pictures.
 - With up to 18 valuation months, each cell shows its amount. With more, the cells are plain squares.
 - The heatmap replaces any file of that name, apart from the file of policies. It's saved before the
   table is printed, and if it can't be saved, nothing is printed.

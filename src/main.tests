@@ -814,6 +814,27 @@ test "the line on standard error counts each of the file's policies once" (
   })
 }
 
+test "a small row is printed in full beside a large one" with scenarios {
+  with_book(() => {
+    write_file(
+      "book.csv",
+      """
+        written,term_months,premium_cents,method
+        2026-01-01,12,500000000,daily
+        2026-02-01,12,1900000,daily
+
+        """,
+    )
+    outcome = run_command("book.csv --from 2026-01 --to 2027-12 --out map.ppm")
+    expect outcome.exit_code == 0
+      and outcome.stderr
+        == "policies: 2, cancelled: 0, premium: 5,019,000.00, written: 2026-01-01 to 2026-02-01\n"
+    expect outcome.stdout.lines()[4].words().list().join(" ")
+      == "2026-02 - 17,542.47 15,928.77 14,367.12 12,753.42 11,191.78 9,578.08 7,964.38 6,402.74"
+        + " 4,789.04 3,227.40 1,613.70{" 0.00".repeat(12)}"
+  })
+}
+
 test "the help mentions the roll-forward and the optional columns" with scenarios {
   with_book(() => {
     help = run_command("--help")

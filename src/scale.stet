@@ -37,15 +37,20 @@ fn sets_zero_apart(colors: [Color]) -> Bool {
   every i in 1..colors.size { colors[i].is_plainly_darker_than(colors[0]) }
 }
 
-// No channel may rise from one stop to the next.
-const stops: List<u32> = [0xeef5f9, 0xb4dfe8, 0x6dbcd6, 0x358cbf, 0x1b5699, 0x0b2257]
+const zero_shade = Color { red: 0xee, green: 0xf5, blue: 0xf9 }
 
-const ramp: Ramp = List.filled_by(darkest_step + 1, step => blend(step))
+// These are spread evenly over the steps above zero. No channel may rise from one to the next.
+const stops: List<u32> = [0xb4dfe8, 0x6dbcd6, 0x358cbf, 0x1b5699, 0x0b2257]
 
-fn blend(step: Step) -> Color {
-  span = darkest_step / (stops.size - 1)
-  stop = min(step / span, stops.size - 2)
-  light = srgb(stops[stop]).mix(srgb(stops[stop + 1]), F32(step - stop * span) / F32(span))
+const ramp: Ramp = List.filled_by(darkest_step + 1, step => color_of(step))
+
+fn color_of(step: Step) -> Color {
+  if step == 0 { return zero_shade }
+
+  span = darkest_step - 1
+  along = (step - 1) * (stops.size - 1)
+  stop = min(along / span, stops.size - 2)
+  light = srgb(stops[stop]).mix(srgb(stops[stop + 1]), F32(along - stop * span) / F32(span))
   [red, green, blue, _] = light.opaque().to_packed().le_bytes()
   Color { red, green, blue }
 }

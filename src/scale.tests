@@ -13,14 +13,15 @@ fn linear(channel: u8) -> F64 {
   if level <= 0.04045 { level / 12.92 } else { ((level + 0.055) / 1.055).pow(2.4) }
 }
 
-test "the scale runs from the first stop to the last" {
+test "the scale runs from zero's shade to the last stop" {
   largest = each(1, 255, 1_000_003, Int.max_value())
   expect shade(0, largest) == Color { red: 0xee, green: 0xf5, blue: 0xf9 }
   expect shade(largest, largest) == Color { red: 0x0b, green: 0x22, blue: 0x57 }
 }
 
 expect shade(0, 0) == ramp[0]
-expect shade(40, 100) == Color { red: 0x6d, green: 0xbc, blue: 0xd6 }
+expect shade(1, Int.max_value()) == Color { red: 0xb4, green: 0xdf, blue: 0xe8 }
+expect shade(50, 100) == Color { red: 0x35, green: 0x8c, blue: 0xbf }
 
 test "every tenth of the scale is plainly darker than the one before" {
   tenth = each(1..=10)
