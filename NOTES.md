@@ -60,6 +60,7 @@
   columns may share a name, or have none.
 - Above zero, the color scale is linear up to the picture's own largest cell, so shades can't be
   compared between pictures.
+- The legend's bar starts with a sliver of zero's shade, which also has a key, "None unearned".
 - With up to 18 valuation months, each cell shows its amount. With more, the cells are plain squares.
 - The heatmap replaces any file of that name, apart from the file of policies. It's saved before the
   table is printed, and if it can't be saved, nothing is printed.

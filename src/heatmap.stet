@@ -10,6 +10,7 @@ import ./scale { Color }
 const title = "Unearned premium reserve"
 const across_caption = "Valuation month"
 const blank_caption = "Not yet written"
+const zero_caption = "None unearned"
 
 const margin = 40
 const padding = 10
@@ -154,32 +155,31 @@ fn add_legend(edit picture: Drawing, largest: Cents) -> Int {
     Label { x: bar_right, y, text: money(largest), anchor: :end, color: gray },
   ])
 
-  add_blank_key(edit picture, bar_right + margin)
+  // Zero has a key too, since its shade is only a sliver at the start of the bar.
+  x = bar_right + margin
+  blank_right = add_key(edit picture, x, legend_top, scale.white, blank_caption)
+  zero_top = legend_top + line_height
+  zero_right = add_key(edit picture, x, zero_top, scale.shade(0, largest), zero_caption)
+  max(blank_right, zero_right)
 }
 
-// Explains the cells that aren't shaded, and returns the x at which that ends.
-fn add_blank_key(edit picture: Drawing, x: Int) -> Int {
+// Explains the cells of one color, and returns the x at which that ends.
+fn add_key(edit picture: Drawing, x: Int, y: Int, color: Color, caption: Str) -> Int {
   side = legend_height
   picture.rectangles.append([
-    Rectangle { x, y: legend_top, width: side, height: side, color: gray },
+    Rectangle { x, y, width: side, height: side, color: gray },
     Rectangle {
       x: x + rule_thickness,
-      y: legend_top + rule_thickness,
+      y: y + rule_thickness,
       width: side - 2 * rule_thickness,
       height: side - 2 * rule_thickness,
-      color: scale.white,
+      color,
     },
   ])
 
   text_left = x + side + padding
-  picture.labels.push(Label {
-    x: text_left,
-    y: legend_top + side / 2,
-    text: blank_caption,
-    color: gray,
-  })
-
-  text_left + text_width(blank_caption)
+  picture.labels.push(Label { x: text_left, y: y + side / 2, text: caption, color: gray })
+  text_left + text_width(caption)
 }
 
 fn add_headings(edit picture: Drawing, reserves: Table, grid: Grid) {

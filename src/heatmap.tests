@@ -63,6 +63,14 @@ test "the legend runs from zero to the largest cell" {
   expect color_at(picture, ticks[2].x - 1, legend_top) == scale.shade(1, 1)
 }
 
+test "the legend has a key for blank cells, and one in zero's shade" {
+  policies = [policy("2026-01-15", 12, each(0, 1, Int.max_value()), :daily)]
+  picture = draw(reserve.tabulate(policies, [month("2026-01")]))
+  (caption, color) = each(("Not yet written", "#ffffff"), ("None unearned", "#eef5f9"))
+  label = label_of(picture, caption)
+  expect color_at(picture, label.x - padding - legend_height / 2, label.y).hex() == color
+}
+
 test "the legend's bar darkens steadily from left to right" {
   picture = draw(sample_table())
   ticks = picture.labels.filter(label => label.y == label_of(picture, "1,324.00").y)
