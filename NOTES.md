@@ -52,7 +52,7 @@
 - A policy has to expire by the end of 9999, and a file's premiums have to add up to at most
   2^63 - 1 cents.
 - Column names and methods may be in any case, `rule-of-78` is accepted too, and spaces around a
-  value are ignored.
+  value are ignored. A space outside a value's quotes is refused, though.
 - Two identical lines are two policies.
 - Only a line with nothing on it is empty. One of just spaces or commas is refused.
 - A header that repeats one of the four names, `refund_cents`, or `cancelled` in either spelling, is

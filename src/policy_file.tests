@@ -412,6 +412,11 @@ test "a CR outside quotes is refused too, even at the end of a line" {
   ) fails csv.ParseError { line: 2, kind: :bare_cr }
 }
 
+test "a space outside a value's quotes is refused" {
+  method = each(" \"rule of 78\"", "\"rule of 78\" ")
+  expect parse("{header}2026-01-01,12,36500,{method}\n") fails csv.ParseError { line: 2, .. }
+}
+
 test "a line that only looks empty is refused" {
   expect parse("{header}\n{each(" ", "\"\"", "\u{feff}")}\n") fails csv.ParseError {
     line: 3,
