@@ -112,7 +112,7 @@ def with_cancellations(book):
 
 
 def with_refunds(book):
-    """Gives most policies a refund, on either side of what they hadn't earned, up to the premium."""
+    """Gives most policies a refund, below or above what they hadn't earned, up to the premium."""
 
     def pay(policy):
         if not policy.cancelled:
