@@ -44,6 +44,49 @@ test "a wrong policy is refused, with its line" {
   }
 }
 
+// Each row mends the mistake that the one above is refused for, and still has later ones.
+table Muddle   | row: Str                                 | problem: Problem {
+  from_date    | "x,0,-1,x,x,x"                           | :bad_date
+  from_term    | "9999-01-01,0,-1,x,x,x"                  | :bad_term
+  from_expiry  | "9999-01-01,12,-1,x,x,x"                 | :late_expiry
+  from_premium | "2026-01-01,12,-1,x,x,x"                 | :bad_premium
+  from_method  | "2026-01-01,12,100,x,x,x"                | :bad_method
+  from_day     | "2026-01-01,12,100,daily,x,x"            | :bad_cancelled
+  from_refund  | "2026-01-01,12,100,daily,2030-01-01,x"   | :bad_refund
+  high_refund  | "2026-01-01,12,100,daily,2030-01-01,101" | :bad_refund
+  from_cover   | "2026-01-01,12,100,daily,2030-01-01,100" | :outside_term
+  in_force     | "2026-01-01,12,100,daily,,100"           | :not_cancelled
+}
+
+test "a line with several mistakes is refused for the first that's checked" {
+  muddle = each(Muddle.all)
+
+  // After this line, any more premium is a mistake too.
+  full = "2026-01-01,12,{Int.max_value()},daily,,\n"
+  expect parse("{refund_header}{full}{muddle.row}") fails InvalidLine {
+    line: 3,
+    problem: muddle.problem,
+  }
+}
+
+test "a header with several mistakes is refused for the first that's checked" {
+  required = header.trim()
+  doubled = "refund_cents,refund_cents,canceled,cancelled"
+  expect parse("{doubled},written,written") fails InvalidLine { line: 1, problem: :repeated_column }
+  expect parse("{doubled},method,method") fails InvalidLine { line: 1, problem: :missing_column }
+  expect parse("{doubled},{required}") fails InvalidLine { line: 1, problem: :two_cancelled }
+  expect parse("cancelled_on,refund_cents,refund_cents,{required}") fails InvalidLine {
+    line: 1,
+    problem: :two_refunds,
+  }
+
+  expect parse("refund, Cancel ,cancelled_on,{required}") fails MisnamedColumn {
+    line: 1,
+    found: "Cancel",
+    expected: "cancelled",
+  }
+}
+
 expect parse(header).is_empty()
 expect parse(each("", "written,method\n")) fails InvalidLine { line: 1, problem: :missing_column }
 
