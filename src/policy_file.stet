@@ -1,4 +1,6 @@
 // Reads the analyst's CSV file of policies.
+part policy_file_terms
+
 import csv
 import time { Date }
 import ./earning { Cancellation, Cents, Method, Policy, Term }
@@ -100,31 +102,6 @@ pub fn parse(text: Str) -> List<Policy> {
   policies
 }
 
-spec fn names_in(header: [u8]) -> [[u8]] {
-  csv.cells_of(header, ',').map(name => name.trim().lower_ascii())
-}
-
-spec fn has_each_column_once(names: [[u8]]) -> Bool {
-  names.count(name => name == "written") == 1
-    and names.count(name => name == "term_months") == 1
-    and names.count(name => name == "premium_cents") == 1
-    and names.count(name => name == "method") == 1
-    and names.count(name => name == "cancelled" or name == "canceled") <= 1
-    and names.count(name => name == "refund_cents") <= 1
-}
-
-// True if a header that speaks of cancellations or refunds has the column that they're read from.
-spec fn overlooks_no_column(names: [[u8]]) -> Bool {
-  every name in names {
-    (not name.contains("cancel") or names.any(it => it == "cancelled" or it == "canceled"))
-      and (not name.contains("refund") or names.any(it => it == "refund_cents"))
-  }
-}
-
-spec fn is_whole_row(line: [u8]) -> Bool {
-  csv.is_record(line, ',', Int.max_value()) and not line.has('\r')
-}
-
 fn read_names(header: Str, line: Size) -> List<Text> {
   proved require header != ""
   claim if succeeds { is_whole_row(header) and result == names_in(header) }
@@ -172,39 +149,6 @@ fn read_cells(text: Str, line: Size) -> List<Text> {
   reader.row
 }
 
-// True if a row with these cells, under these column names, describes the policy.
-spec fn spells(names: [[u8]], cells: [[u8]], policy: Policy) -> Bool {
-  time.parsed_date(value_under("written", names, cells)) == policy.written
-    and parsed_int(value_under("term_months", names, cells)) == policy.term
-    and parsed_int(value_under("premium_cents", names, cells)) == policy.premium
-    and value_under("method", names, cells).lower_ascii().replace("-", " ") == match policy.method {
-      :daily => "daily"
-      :twenty_fourths => "24ths"
-      :rule_of_78 => "rule of 78"
-    }
-    and spells_cancellation(cancelled_value(names, cells), policy.cancelled?.day)
-    and spells_refund(value_under("refund_cents", names, cells), policy)
-}
-
-spec fn spells_refund(value: [u8], policy: Policy) -> Bool {
-  ending = policy.cancelled else return value == "" or parsed_int(value) == 0
-  if ending.refund is some(paid) { parsed_int(value) == paid } else { value == "" }
-}
-
-spec fn spells_cancellation(value: [u8], cancelled: Date?) -> Bool {
-  if cancelled is some(day) { time.parsed_date(value) == day } else { value == "" }
-}
-
-spec fn cancelled_value(names: [[u8]], cells: [[u8]]) -> [u8] {
-  at = names.find_where(name => name == "cancelled" or name == "canceled") else return []
-  if at < cells.size { cells[at].trim() } else { [] }
-}
-
-spec fn value_under(column: [u8], names: [[u8]], cells: [[u8]]) -> [u8] {
-  at = names.find_where(name => name == column) else return []
-  if at < cells.size { cells[at].trim() } else { [] }
-}
-
 fn parse_row(names: [Text], cells: [Text]) -> Policy {
   claim if succeeds { spells(names, cells, result) }
 
@@ -229,7 +173,9 @@ fn parse_row(names: [Text], cells: [Text]) -> Policy {
 }
 
 fn parse_cancelled(names: [Text], cells: [Text]) -> Date? {
-  claim if succeeds { spells_cancellation(cancelled_value(names, cells), result) }
+  claim if succeeds {
+    spells_cancellation(value_under(["cancelled", "canceled"], names, cells), result)
+  }
 
   at = try names.find_where(name => is_cancelled_column(name))
   value = cells[at].trim()
@@ -246,7 +192,7 @@ fn parse_refund(names: [Text], cells: [Text]) -> Cents? {
 }
 
 fn cell(names: [Text], cells: [Text], column: Str) -> Str {
-  claim result == value_under(column, names, cells)
+  claim result == value_under([column], names, cells)
 
   at = names.find_where(name => name == column) else panic("the header has every column")
   cells[at].trim()
