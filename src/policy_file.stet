@@ -5,7 +5,33 @@ import csv
 import time { Date }
 import ./earning { Cancellation, Cents, Method, Policy, Term }
 
-const columns: List<Text> = ["written", "term_months", "premium_cents", "method"]
+// The columns that are read, in the order that a header is checked for them. A column with a
+// keyword is optional, but a header may only leave it out if none of its names contains that word.
+table Column    | spellings: List<Text>     | keyword: Str? | if_repeated: Problem {
+  written       | ["written"]               | none          | :repeated_column
+  term_months   | ["term_months"]           | none          | :repeated_column
+  premium_cents | ["premium_cents"]         | none          | :repeated_column
+  method        | ["method"]                | none          | :repeated_column
+  cancelled     | ["cancelled", "canceled"] | "cancel"      | :two_cancelled
+  refund_cents  | ["refund_cents"]          | "refund"      | :two_refunds
+}
+
+fn Column.is_called(self, name: Str) -> Bool { @spellings.has(name) }
+
+fn Column.position_in(self, names: [Text]) -> Int? { names.find_where(name => @is_called(name)) }
+
+fn Column.problem_in(self, names: [Text]) -> Problem? {
+  count = names.count(name => @is_called(name))
+  if count == 0 and @keyword is none { return :missing_column }
+  if count > 1 { @if_repeated } else { none }
+}
+
+// If the column is missing, the position of the first name that may have been meant for it.
+fn Column.misnamed_in(self, names: [Text]) -> Int? {
+  keyword = try @keyword
+  if @position_in(names) is not none { return none }
+  names.find_where(name => name.contains(keyword))
+}
 
 pub table Problem | message: LogLine {
   missing_column  | "the header needs the columns written, term_months, premium_cents and method"
@@ -40,6 +66,19 @@ MisnamedColumn is Shown {
   }
 }
 
+// Each column's position is found once, and not again for every line.
+type Header { names: List<Text>, positions: List<Int?> }
+  claim @positions.size == Column.all.size
+    and every column: Column { @positions[Int(column)] == column.position_in(@names) }
+
+// An optional column that the header leaves out is blank on every line.
+fn Header.value(self, column: Column, cells: [Text]) -> Str {
+  claim result == value_under(column.spellings, @names, cells)
+
+  at = @positions[Int(column)] else return ""
+  cells[at].trim()
+}
+
 // Fails at the first line that's wrong, since a reserve that leaves a policy out would mislead.
 pub fn parse(text: Str) -> List<Policy> {
   spec filled = text.lines().filter(line => line != "")
@@ -70,7 +109,7 @@ pub fn parse(text: Str) -> List<Policy> {
   lines = text.lines()
   header_at = lines.find_where(line => line != "")
     else fail InvalidLine { line: 1, problem: :missing_column }
-  names = read_names(lines[header_at], header_at + 1)
+  header = read_header(lines[header_at], header_at + 1)
 
   var policies = List<Policy>(), total = 0
   for at in header_at + 1..lines.size {
@@ -79,7 +118,7 @@ pub fn parse(text: Str) -> List<Policy> {
     // The lines so far are the header and one line for each policy, apart from empty ones.
     invariant lines[..at].count(line => line != "") == policies.size + 1
     invariant every i, policy in policies {
-      spells(names, csv.cells_of(filled[i + 1], ','), policy)
+      spells(header.names, csv.cells_of(filled[i + 1], ','), policy)
     }
 
     invariant every i in 0..at { lines[i] == "" or is_whole_row(lines[i]) }
@@ -92,8 +131,8 @@ pub fn parse(text: Str) -> List<Policy> {
 
     line = at + 1
     cells = read_cells(lines[at], line)
-    if cells.size != names.size { fail csv.ParseError { line, kind: :wrong_cell_count } }
-    policy = parse_row(names, cells) catch problem { fail InvalidLine { line, problem } }
+    if cells.size != header.names.size { fail csv.ParseError { line, kind: :wrong_cell_count } }
+    policy = parse_row(header, cells) catch problem { fail InvalidLine { line, problem } }
     total = total.checked_add(policy.premium)
       else fail InvalidLine { line, problem: :total_too_high }
     policies.push(policy)
@@ -102,36 +141,50 @@ pub fn parse(text: Str) -> List<Policy> {
   policies
 }
 
-fn read_names(header: Str, line: Size) -> List<Text> {
-  proved require header != ""
-  claim if succeeds { is_whole_row(header) and result == names_in(header) }
-  claim if succeeds { has_each_column_once(result) and overlooks_no_column(result) }
+fn read_header(text: Str, line: Size) -> Header {
+  proved require text != ""
+  claim if succeeds { is_whole_row(text) and result.names == names_in(text) }
+  claim if succeeds {
+    has_each_column_once(result.names) and overlooks_no_column(result.names)
+  }
 
-  headings = read_cells(header, line)
+  headings = read_cells(text, line)
   names = headings.map(name => name.trim().lower_ascii())
-  for column in columns {
-    count = names.count(name => name == column)
-    if count == 0 { fail InvalidLine { line, problem: :missing_column } }
-    if count > 1 { fail InvalidLine { line, problem: :repeated_column } }
+  for done, column in Column.all {
+    invariant every i in 0..done { Column.all[i].problem_in(names) is none }
+
+    if column.problem_in(names) is some(problem) { fail InvalidLine { line, problem } }
   }
 
-  cancellations = names.count(name => is_cancelled_column(name))
-  if cancellations > 1 { fail InvalidLine { line, problem: :two_cancelled } }
-  refunds = names.count(name => name == "refund_cents")
-  if refunds > 1 { fail InvalidLine { line, problem: :two_refunds } }
+  for done, column in Column.all {
+    invariant every i in 0..done { Column.all[i].misnamed_in(names) is none }
 
-  if cancellations == 0 and names.find_where(name => name.contains("cancel")) is some(at) {
-    fail MisnamedColumn { line, found: headings[at].trim(), expected: "cancelled" }
+    if column.misnamed_in(names) is some(at) {
+      fail MisnamedColumn { line, found: headings[at].trim(), expected: column.name }
+    }
   }
 
-  if refunds == 0 and names.find_where(name => name.contains("refund")) is some(at) {
-    fail MisnamedColumn { line, found: headings[at].trim(), expected: "refund_cents" }
-  }
-
-  names
+  proof checks_are_enough(names)
+  Header { names, positions: Column.all.map(column => column.position_in(names)) }
 }
 
-fn is_cancelled_column(name: Str) -> Bool { name == "cancelled" or name == "canceled" }
+proof fn checks_are_enough(names: [Text]) {
+  require every column in Column.all {
+    column.problem_in(names) is none and column.misnamed_in(names) is none
+  }
+
+  claim has_each_column_once(names)
+  claim overlooks_no_column(names)
+
+  prove Column.written.problem_in(names) is none
+  prove Column.term_months.problem_in(names) is none
+  prove Column.premium_cents.problem_in(names) is none
+  prove Column.method.problem_in(names) is none
+  prove Column.cancelled.problem_in(names) is none
+  prove Column.refund_cents.problem_in(names) is none
+  prove Column.cancelled.misnamed_in(names) is none
+  prove Column.refund_cents.misnamed_in(names) is none
+}
 
 // The CSV reader is given one line at a time, so that two stray quotes can't join lines into a row.
 fn read_cells(text: Str, line: Size) -> List<Text> {
@@ -149,18 +202,18 @@ fn read_cells(text: Str, line: Size) -> List<Text> {
   reader.row
 }
 
-fn parse_row(names: [Text], cells: [Text]) -> Policy {
-  claim if succeeds { spells(names, cells, result) }
+fn parse_row(header: Header, cells: [Text]) -> Policy {
+  claim if succeeds { spells(header.names, cells, result) }
 
-  written = Date.parse(cell(names, cells, "written")) else fail Problem.bad_date
-  months = cell(names, cells, "term_months").to_int() else fail Problem.bad_term
+  written = Date.parse(header.value(:written, cells)) else fail Problem.bad_date
+  months = header.value(:term_months, cells).to_int() else fail Problem.bad_term
   term = Term.of(months) else fail Problem.bad_term
   if not earning.fits_calendar(written, term) { fail Problem.late_expiry }
-  cents = cell(names, cells, "premium_cents").to_int() else fail Problem.bad_premium
+  cents = header.value(:premium_cents, cells).to_int() else fail Problem.bad_premium
   premium = Cents.of(cents) else fail Problem.bad_premium
-  method = parse_method(cell(names, cells, "method")) else fail Problem.bad_method
-  cancelled = parse_cancelled(names, cells)
-  refund = parse_refund(names, cells)
+  method = parse_method(header.value(:method, cells)) else fail Problem.bad_method
+  cancelled = parse_cancelled(header.value(:cancelled, cells))
+  refund = parse_refund(header.value(:refund_cents, cells))
   if refund is some(paid) and paid > premium { fail Problem.bad_refund }
 
   day = cancelled else {
@@ -172,30 +225,17 @@ fn parse_row(names: [Text], cells: [Text]) -> Policy {
   Policy { written, term, premium, method, cancelled: Frozen.of(Cancellation { day, refund }) }
 }
 
-fn parse_cancelled(names: [Text], cells: [Text]) -> Date? {
-  claim if succeeds {
-    spells_cancellation(value_under(["cancelled", "canceled"], names, cells), result)
-  }
+fn parse_cancelled(value: Str) -> Date? {
+  claim if succeeds { spells_cancellation(value, result) }
 
-  at = try names.find_where(name => is_cancelled_column(name))
-  value = cells[at].trim()
   if value.is_empty() { return none }
   Date.parse(value) else fail Problem.bad_cancelled
 }
 
-fn parse_refund(names: [Text], cells: [Text]) -> Cents? {
-  at = try names.find_where(name => name == "refund_cents")
-  value = cells[at].trim()
+fn parse_refund(value: Str) -> Cents? {
   if value.is_empty() { return none }
   cents = value.to_int() else fail Problem.bad_refund
   Cents.of(cents) else fail Problem.bad_refund
-}
-
-fn cell(names: [Text], cells: [Text], column: Str) -> Str {
-  claim result == value_under([column], names, cells)
-
-  at = names.find_where(name => name == column) else panic("the header has every column")
-  cells[at].trim()
 }
 
 fn parse_method(text: Str) -> Method? {

@@ -1,5 +1,6 @@
 import ./earning { cancel, policy }
 
+const required_names: List<Text> = ["written", "term_months", "premium_cents", "method"]
 const header = "written,term_months,premium_cents,method\n"
 const long_header = "written,term_months,premium_cents,method,cancelled\n"
 const refund_header = "written,term_months,premium_cents,method,cancelled,refund_cents\n"
@@ -97,7 +98,7 @@ expect parse("{header}2026-01-01,12,1,000,daily") fails csv.ParseError {
 
 test "a repeat of one of the four names is refused, even if the two columns agree" {
   at = each(0..4)
-  var names: List<Text> = ["written", "term_months", "premium_cents", "method"]
+  var names = copy required_names
   var cells: List<Text> = ["2026-01-15", "12", "2400", "24ths"]
   name = copy names[at]
   value = copy cells[at]
@@ -253,7 +254,7 @@ table Ignored | heading: Str   | value: Str {
 test "ignored columns change nothing, wherever they are and whatever names they share" (
   others: List<(Ignored, u8)>,
 ) {
-  var names: List<Text> = ["written", "term_months", "premium_cents", "method"]
+  var names = copy required_names
   var cells: List<Text> = ["2026-01-15", "12", "2400", "24ths"]
 
   // These two are only ignored beside the proper column.
@@ -290,7 +291,7 @@ test "a name that has cancel or refund in it is refused, unless the proper colum
   }
 
   name.add(padding[after % padding.size])
-  names = with_note(columns, place % 5, name)
+  names = with_note(required_names, place % 5, name)
   cells = with_note(["2026-01-15", "12", "2400", "24ths"], place % 5, "1")
   expect refused_line("\n{names}\n{cells}") == 2
   expect parse("{names},{proper}\n{cells},") == [policy("2026-01-15", 12, 2400, :twenty_fourths)]
@@ -404,7 +405,7 @@ test "no line is lost between two stray quotes, wherever they are and whatever i
   opening = each("\"", "\"Ames")
   closing = each("\"", "Bell\"")
   heading = if opens_in_header { opening } else { "note" }
-  var lines: List<Text> = [with_note(columns, column, heading)]
+  var lines: List<Text> = [with_note(required_names, column, heading)]
   if not opens_in_header { lines.push(with_note(first.cells(), column, opening)) }
   for line in between {
     lines.push(line.map(one => with_note(one.cells(), column, "")) else "")
