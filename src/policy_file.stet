@@ -212,17 +212,17 @@ fn parse_row(header: Header, cells: [Text]) -> Policy {
   cents = header.value(:premium_cents, cells).to_int() else fail Problem.bad_premium
   premium = Cents.of(cents) else fail Problem.bad_premium
   method = parse_method(header.value(:method, cells)) else fail Problem.bad_method
-  cancelled = parse_cancelled(header.value(:cancelled, cells))
-  refund = parse_refund(header.value(:refund_cents, cells))
-  if refund is some(paid) and paid > premium { fail Problem.bad_refund }
+  day = parse_cancelled(header.value(:cancelled, cells))
+  refund = parse_refund(header.value(:refund_cents, cells), premium)
 
-  day = cancelled else {
-    if refund is some(paid) and paid > 0 { fail Problem.not_cancelled }
-    return Policy { written, term, premium, method }
-  }
+  // These two are only checked together once both have been read, so a wrong refund is reported
+  // before a day that's outside the term.
+  Policy { written, term, premium, method, cancelled: cancellation(written, term, day, refund) }
+}
 
-  if not earning.can_cancel(written, term, day) { fail Problem.outside_term }
-  Policy { written, term, premium, method, cancelled: Frozen.of(Cancellation { day, refund }) }
+fn parse_method(value: Str) -> Method? {
+  label = value.lower_ascii().replace("-", " ")
+  Method.all.first_where(method => method.label == label)
 }
 
 fn parse_cancelled(value: Str) -> Date? {
@@ -232,13 +232,24 @@ fn parse_cancelled(value: Str) -> Date? {
   Date.parse(value) else fail Problem.bad_cancelled
 }
 
-fn parse_refund(value: Str) -> Cents? {
+fn parse_refund(value: Str, premium: Cents) -> Cents? {
   if value.is_empty() { return none }
   cents = value.to_int() else fail Problem.bad_refund
-  Cents.of(cents) else fail Problem.bad_refund
+  if cents < 0 or cents > premium { fail Problem.bad_refund }
+  cents
 }
 
-fn parse_method(text: Str) -> Method? {
-  label = text.lower_ascii().replace("-", " ")
-  Method.all.first_where(method => method.label == label)
+fn cancellation(
+  written: Date,
+  term: Term,
+  cancelled: Date?,
+  refund: Cents?,
+) -> Frozen<Cancellation>? {
+  if cancelled is some(day) {
+    if not earning.can_cancel(written, term, day) { fail Problem.outside_term }
+    return Frozen.of(Cancellation { day, refund })
+  }
+
+  if refund is some(paid) and paid > 0 { fail Problem.not_cancelled }
+  none
 }
