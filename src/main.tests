@@ -1,6 +1,6 @@
 import server/scenarios { CommandResult, read_file, read_file_bytes, run_command, write_file }
 
-const book = """
+pub const sample_book = """
   written,term_months,premium_cents,method
   2026-03-10,6,100000,rule of 78
   2026-01-15,12,36500,daily
@@ -44,14 +44,46 @@ const cancelled_printed = """
 const cancelled_summary =
   "policies: 4, cancelled: 3, premium: 3,573.00, written: 2026-01-15 to 2026-02-10\n"
 
+pub const header = "written,term_months,premium_cents,method"
+
 const quarter = "--from 2026-01 --to 2026-03 --out map.svg"
 
 fn with_book(scene: fn()) {
-  scenarios.run(main, autostart: false, files: [("book.csv", book)], scene)
+  scenarios.run(main, autostart: false, files: [("book.csv", sample_book)], scene)
 }
 
 fn failure(message: Str) -> CommandResult {
   CommandResult { exit_code: 1, stderr: "unearned: {message}\n" }
+}
+
+// Runs a scene on a new machine, on which book.csv holds these policies.
+fn with_policies(policies: Str, scene: fn()) {
+  scenarios.run(main, autostart: false, files: [("book.csv", policies)], scene)
+}
+
+pub fn run(policies: Str, options: Str, out: Str = "map.svg") -> CommandResult {
+  var outcome = CommandResult {}
+  with_policies(policies, () => { outcome = run_command("book.csv {options} --out {out}") })
+  outcome
+}
+
+pub fn success(tables: Str, summary: Str) -> CommandResult {
+  CommandResult { stdout: tables, stderr: "{summary}\n" }
+}
+
+// A refused file gives only its message, with or without the roll-forward. It makes no heatmap, and
+// leaves an old one as it was.
+pub fn expect_refused(policies: Str, message: Str) {
+  with_policies(policies, () => {
+    for old_heatmap in [none, "last month's"] {
+      if old_heatmap is some(text) { write_file("map.svg", text) }
+      for flag in ["", "--roll-forward"] {
+        expect run_command("book.csv --from 2026-01 --to 2026-02 --out map.svg {flag}")
+          == failure("book.csv: {message}")
+        expect read_file("map.svg") == old_heatmap
+      }
+    }
+  })
 }
 
 fn expect_usage_error(arguments: Str, message: Str) {
@@ -86,130 +118,10 @@ test "a month with no business has a reserve of zero" with scenarios {
   })
 }
 
-test "a file that can't be read gives no table and no heatmap" with scenarios {
+test "a file that's missing gives no table and no heatmap" with scenarios {
   with_book(() => {
     expect run_command("gone.csv {quarter}") == failure("\"gone.csv\": no such file or folder")
-    write_file("bad.csv", "{book}\n2026-01-01,12,100,weekly")
-    expect run_command("bad.csv {quarter}")
-      == failure("bad.csv: line 6: method must be daily, 24ths or rule of 78")
     expect read_file("map.svg") is none
-  })
-}
-
-test "a wrong policy leaves the last heatmap as it was" with scenarios {
-  with_book(() => {
-    write_file("map.svg", "last month's")
-    write_file("bad.csv", "{book}\n2026-01-01,12,-100,daily")
-    expect run_command("bad.csv {quarter}") == failure(
-      "bad.csv: line 6: premium_cents must be a whole number of cents, from 0 to 2^63 - 1"
-    )
-    expect read_file("map.svg") == "last month's"
-  })
-}
-
-test "stray quotes stop the run, even around a short line and a mistyped date" with scenarios {
-  with_book(() => {
-    write_file("map.svg", "last month's")
-    write_file(
-      "bad.csv",
-      """
-        written,term_months,premium_cents,method,note,broker
-        2026-01-15,12,2400,24ths,"
-        15/01/2026,12,240000,24ths,",Ames
-
-        """,
-    )
-    expect run_command("bad.csv --from 2026-01 --to 2026-02 --out map.svg")
-      == failure("bad.csv: line 2: a quoted value has to end on its own line")
-    expect read_file("map.svg") == "last month's"
-  })
-}
-
-test "an address or a column name of two lines is refused, with its first line" with scenarios {
-  with_book(() => {
-    write_file(
-      "bad.csv",
-      """
-        written,term_months,premium_cents,method,address
-        2026-01-15,12,2400,24ths,Hull
-        2026-02-01,12,36500,daily,"1 High St
-        Leeds"
-        """,
-    )
-    expect run_command("bad.csv {quarter}")
-      == failure("bad.csv: line 3: a quoted value has to end on its own line")
-
-    write_file(
-      "bad.csv",
-      """
-        written,term_months,premium_cents,method,"broker
-        name"
-        2026-01-15,12,2400,24ths,Ames
-        """,
-    )
-    expect run_command("bad.csv {quarter}")
-      == failure("bad.csv: line 1: a quoted value has to end on its own line")
-  })
-}
-
-test "quoted values on one line are read, with CRLF endings and empty lines" with scenarios {
-  with_book(() => {
-    lines: List<Text> = [
-      "written,term_months,premium_cents,method,note",
-      `2026-01-15,12,36500,daily,"1 High St, Leeds"`,
-      "",
-      `2026-01-31,1,5000,rule of 78,"6"" pipe"`,
-      `2026-02-10,12,7800,"rule of 78",""`,
-    ]
-    write_file("quoted.csv", lines.join("\r\n") + "\r\n")
-    expect run_command("quoted.csv --from 2026-01 --to 2026-02 --out map.svg") == CommandResult {
-      stdout: """
-        Unearned premium at each month's end
-
-        Written  2026-01  2026-02
-        2026-01   348.00   320.00
-        2026-02        -    66.00
-        Reserve   348.00   386.00
-
-        """,
-      stderr: "policies: 3, cancelled: 0, premium: 493.00, written: 2026-01-15 to 2026-02-10\n",
-    }
-  })
-}
-
-test "ignored columns may share a name, but the four that are read may not" with scenarios {
-  with_book(() => {
-    write_file(
-      "joined.csv",
-      """
-        name,written,term_months,Name,premium_cents,method,name
-        Ames,2026-01-15,12,Hull,2400,24ths,999
-        Bell,2026-02-01,12,York,36500,daily,daily
-        """,
-    )
-    expect run_command("joined.csv --from 2026-01 --to 2026-02 --out map.svg") == CommandResult {
-      stdout: """
-        Unearned premium at each month's end
-
-        Written  2026-01  2026-02
-        2026-01    23.00    21.00
-        2026-02        -   337.00
-        Reserve    23.00   358.00
-
-        """,
-      stderr: "policies: 2, cancelled: 0, premium: 389.00, written: 2026-01-15 to 2026-02-01\n",
-    }
-
-    write_file(
-      "bad.csv",
-      """
-        written,term_months,premium_cents,method, Method
-        2026-01-15,12,2400,24ths,24ths
-        """,
-    )
-    expect run_command("bad.csv {quarter}") == failure(
-      "bad.csv: line 1: the header repeats written, term_months, premium_cents or method"
-    )
   })
 }
 
@@ -269,9 +181,9 @@ test "the heatmap is only saved in a known format, and never over the policies" 
   with_book(() => {
     expect_usage_error("book.csv --from 2026-01 --to 2026-03 -o map.png", "--out must end in")
     expect_usage_error("book.csv --from 2026-01 --to 2026-03 -o svg", "--out must end in")
-    write_file("map.svg", book)
+    write_file("map.svg", sample_book)
     expect_usage_error("./map.svg {quarter}", "--out is the file of policies")
-    expect read_file("map.svg") == book
+    expect read_file("map.svg") == sample_book
   })
 }
 
@@ -293,17 +205,17 @@ test "a cancelled policy leaves the reserve at the end of its month" with scenar
 
 test "a wrong cancellation stops the run, whatever the range" with scenarios {
   with_book(() => {
-    header = "written,term_months,premium_cents,method,cancelled"
+    columns = "{header},cancelled"
     outside = "cancelled must be from the writing date to the expiry date"
     command = "bad.csv --from 2026-01 --to 2026-02 --out map.svg{each("", " --roll-forward")}"
     write_file(
       "bad.csv",
-      "{header}\n2026-01-15,12,2400,24ths,\n2027-06-15,12,2400,24ths,2027-06-14\n",
+      "{columns}\n2026-01-15,12,2400,24ths,\n2027-06-15,12,2400,24ths,2027-06-14\n",
     )
     expect run_command(command) == failure("bad.csv: line 3: {outside}")
-    write_file("bad.csv", "{header}\n2026-01-31,1,2400,24ths,2026-03-01\n")
+    write_file("bad.csv", "{columns}\n2026-01-31,1,2400,24ths,2026-03-01\n")
     expect run_command(command) == failure("bad.csv: line 2: {outside}")
-    write_file("bad.csv", "{header},Canceled\n2026-01-15,12,2400,24ths,,\n")
+    write_file("bad.csv", "{columns},Canceled\n2026-01-15,12,2400,24ths,,\n")
     expect run_command(command)
       == failure("bad.csv: line 1: the header has more than one column cancelled or canceled")
     expect read_file("map.svg") is none
@@ -666,62 +578,6 @@ test "a wrong refund stops the run, whatever the range" with scenarios {
     write_file("bad.csv", "{refund_header}\n{annual},2026-03-11,36500\n{annual},2026-03-11,36501\n")
     expect run_command(command) == failure("bad.csv: line 3: {bad_amount}")
     expect read_file("map.svg") is none
-  })
-}
-
-test "a misnamed column of cancellations or refunds stops the run" with scenarios {
-  with_book(() => {
-    command = "bad.csv {quarter}{each("", " --roll-forward")}"
-    header = "written,term_months,premium_cents,method"
-    line = "2026-01-01,12,36500,daily,2026-02-01"
-    write_file("map.svg", "last month's")
-    for name in ["cancelled_on", "cancelled\u{a0}"] {
-      write_file("bad.csv", "{header},{name}\n{line}\n")
-      expect run_command(command)
-        == failure("bad.csv: line 1: the header has no column cancelled, but has \"{name}\"")
-    }
-
-    for name in ["refund cents", "Refund Cents"] {
-      write_file("bad.csv", "{header},cancelled,{name}\n{line},100\n")
-      expect run_command(command)
-        == failure("bad.csv: line 1: the header has no column refund_cents, but has \"{name}\"")
-    }
-
-    expect read_file("map.svg") == "last month's"
-  })
-}
-
-test "a name like cancel_reason is ignored beside the proper column" with scenarios {
-  with_book(() => {
-    write_file(
-      "book.csv",
-      """
-        written,term_months,premium_cents,method,cancel_reason,Canceled,refund_date,refund_cents
-        2026-01-01,12,36500,daily,sold,2026-02-01,2026-02-09,100
-        2026-01-10,12,24000,24ths,,,,0
-
-        """,
-    )
-    expect run_command("book.csv {quarter} --roll-forward") == CommandResult {
-      stdout: """
-        Unearned premium at each month's end
-
-        Written  2026-01  2026-02  2026-03
-        2026-01   564.00   210.00   190.00
-        Reserve   564.00   210.00   190.00
-
-        Roll-forward of the reserve
-
-        Month     2026-01  2026-02  2026-03   Total
-        Opening      0.00   564.00   210.00    0.00
-        Written    605.00     0.00     0.00  605.00
-        Earned      41.00   353.00    20.00  414.00
-        Returned     0.00     1.00     0.00    1.00
-        Closing    564.00   210.00   190.00  190.00
-
-        """,
-      stderr: "policies: 2, cancelled: 1, premium: 605.00, written: 2026-01-01 to 2026-01-10\n",
-    }
   })
 }
 
