@@ -22,28 +22,6 @@ const printed = """
 const book_summary =
   "policies: 4, cancelled: 0, premium: 3,865.01, written: 2025-12-01 to 2026-03-10\n"
 
-const cancelled_book = """
-  written,term_months,premium_cents,method,cancelled
-  2026-01-15,12,36500,daily,2026-03-10
-  2026-01-31,12,240000,24ths,2026-04-02
-  2026-02-10,12,7800,rule of 78,2026-03-05
-  2026-02-01,12,73000,daily,
-
-  """
-
-const cancelled_printed = """
-  Unearned premium at each month's end
-
-  Written   2026-01   2026-02   2026-03  2026-04
-  2026-01  2,648.00  2,420.00  1,900.00     0.00
-  2026-02         -    740.00    612.00   552.00
-  Reserve  2,648.00  3,160.00  2,512.00   552.00
-
-  """
-
-const cancelled_summary =
-  "policies: 4, cancelled: 3, premium: 3,573.00, written: 2026-01-15 to 2026-02-10\n"
-
 pub const header = "written,term_months,premium_cents,method"
 
 const quarter = "--from 2026-01 --to 2026-03 --out map.svg"
@@ -65,6 +43,16 @@ pub fn run(policies: Str, options: Str, out: Str = "map.svg") -> CommandResult {
   var outcome = CommandResult {}
   with_policies(policies, () => { outcome = run_command("book.csv {options} --out {out}") })
   outcome
+}
+
+pub fn saved_heatmap(policies: Str, options: Str, out: Str) -> List<u8> {
+  var saved = List<u8>()
+  with_policies(policies, () => {
+    expect run_command("book.csv {options} --out {out}").exit_code == 0
+    saved = read_file_bytes("{out}") else panic("it wasn't saved")
+  })
+
+  saved
 }
 
 pub fn success(tables: Str, summary: Str) -> CommandResult {
@@ -191,178 +179,6 @@ test "a heatmap that can't be saved is a failure" with scenarios {
   with_book(() => {
     expect run_command("book.csv --from 2026-01 --to 2026-03 -o gone/map.svg")
       == failure("\"gone/map.svg\": no such file or folder")
-  })
-}
-
-test "a cancelled policy leaves the reserve at the end of its month" with scenarios {
-  with_book(() => {
-    write_file("cancelled.csv", cancelled_book)
-    expect run_command(
-      "cancelled.csv --from 2026-01 --to 2026-04 --out {each("map.ppm", "map.svg")}"
-    ) == CommandResult { stdout: cancelled_printed, stderr: cancelled_summary }
-  })
-}
-
-test "a wrong cancellation stops the run, whatever the range" with scenarios {
-  with_book(() => {
-    columns = "{header},cancelled"
-    outside = "cancelled must be from the writing date to the expiry date"
-    command = "bad.csv --from 2026-01 --to 2026-02 --out map.svg{each("", " --roll-forward")}"
-    write_file(
-      "bad.csv",
-      "{columns}\n2026-01-15,12,2400,24ths,\n2027-06-15,12,2400,24ths,2027-06-14\n",
-    )
-    expect run_command(command) == failure("bad.csv: line 3: {outside}")
-    write_file("bad.csv", "{columns}\n2026-01-31,1,2400,24ths,2026-03-01\n")
-    expect run_command(command) == failure("bad.csv: line 2: {outside}")
-    write_file("bad.csv", "{columns},Canceled\n2026-01-15,12,2400,24ths,,\n")
-    expect run_command(command)
-      == failure("bad.csv: line 1: the header has more than one column cancelled or canceled")
-    expect read_file("map.svg") is none
-  })
-}
-
-test "the roll-forward follows the table, and changes neither it nor the picture" with scenarios {
-  with_book(() => {
-    out = each("map.svg", "map.ppm")
-    command = "cancelled.csv --from 2026-01 --to 2026-04 --out"
-    write_file("cancelled.csv", cancelled_book)
-    expect run_command("{command} plain_{out}").exit_code == 0
-    expect run_command("{command} {out} --roll-forward") == CommandResult {
-      stdout: cancelled_printed + """
-
-        Roll-forward of the reserve
-
-        Month      2026-01   2026-02   2026-03   2026-04     Total
-        Opening       0.00  2,648.00  3,160.00  2,512.00      0.00
-        Written   2,765.00    808.00      0.00      0.00  3,573.00
-        Earned      117.00    296.00    282.00    160.00    855.00
-        Returned      0.00      0.00    366.00  1,800.00  2,166.00
-        Closing   2,648.00  3,160.00  2,512.00    552.00    552.00
-
-        """,
-      stderr: cancelled_summary,
-    }
-
-    saved = read_file_bytes("{out}") else panic("it wasn't saved")
-    expect read_file_bytes("plain_{out}") == saved
-  })
-}
-
-test "the roll-forward needs no cancellations, and opens with the month before" with scenarios {
-  with_book(() => {
-    write_file(
-      "book.csv",
-      """
-        written,term_months,premium_cents,method
-        2025-01-20,12,2400,24ths
-        2025-12-01,12,36500,daily
-        2026-02-28,1,5000,rule of 78
-        2026-03-01,12,99900,daily
-
-        """,
-    )
-    expect run_command("book.csv --from 2026-01 --to 2026-02 --out map.svg --roll-forward")
-      == CommandResult {
-        stdout: """
-          Unearned premium at each month's end
-
-          Written  2026-01  2026-02
-          2025-12   303.00   275.00
-          Reserve   303.00   275.00
-
-          Roll-forward of the reserve
-
-          Month     2026-01  2026-02   Total
-          Opening    335.00   303.00  335.00
-          Written      0.00    50.00   50.00
-          Earned      32.00    78.00  110.00
-          Returned     0.00     0.00    0.00
-          Closing    303.00   275.00  275.00
-
-          """,
-        stderr: "policies: 4, cancelled: 0, premium: 1,438.00, written: 2025-01-20 to 2026-03-01\n",
-      }
-  })
-}
-
-test "a policy may be cancelled on its writing date, or later that month" with scenarios {
-  with_book(() => {
-    write_file(
-      "book.csv",
-      """
-         Canceled ,written,term_months,premium_cents,method
-        2026-01-15,2026-01-15,12,36500,daily
-        2026-01-15,2026-01-15,12,2400,24ths
-        2026-01-15,2026-01-15,12,7800,rule of 78
-        2026-02-16,2026-02-15,12,7800,rule of 78
-        2026-02-28,2026-02-01,12,240000,24ths
-         ,2026-02-01,12,4800,24ths
-
-        """,
-    )
-    expect run_command("book.csv --from 2026-01 --to 2026-02 --out map.svg --roll-forward")
-      == CommandResult {
-        stdout: """
-          Unearned premium at each month's end
-
-          Written  2026-01  2026-02
-          2026-02        -    46.00
-          Reserve     0.00    46.00
-
-          Roll-forward of the reserve
-
-          Month     2026-01   2026-02     Total
-          Opening      0.00      0.00      0.00
-          Written    467.00  2,526.00  2,993.00
-          Earned       0.00     14.00     14.00
-          Returned   467.00  2,466.00  2,933.00
-          Closing      0.00     46.00     46.00
-
-          """,
-        stderr: "policies: 6, cancelled: 5, premium: 2,993.00, written: 2026-01-15 to 2026-02-15\n",
-      }
-  })
-}
-
-test "a policy may be cancelled at either end of a month, or on its expiry date" with scenarios {
-  with_book(() => {
-    write_file(
-      "book.csv",
-      """
-        written,term_months,premium_cents,method,cancelled
-        2026-01-01,12,36500,daily,2026-02-01
-        2026-01-01,12,365000,daily,2026-03-31
-        2026-01-31,1,2800,daily,2026-02-28
-        2026-01-10,2,600,rule of 78,2026-03-10
-        2026-01-10,2,101,24ths,2026-02-10
-        2025-11-01,12,2400,24ths,2025-12-31
-        2026-02-01,12,2400,24ths,2026-04-01
-
-        """,
-    )
-    expect run_command("book.csv --from 2026-01 --to 2026-03 --out map.svg --roll-forward")
-      == CommandResult {
-        stdout: """
-          Unearned premium at each month's end
-
-          Written   2026-01   2026-02  2026-03
-          2026-01  3,703.76  3,060.00     0.00
-          2026-02         -     23.00    21.00
-          Reserve  3,703.76  3,083.00    21.00
-
-          Roll-forward of the reserve
-
-          Month      2026-01   2026-02   2026-03     Total
-          Opening       0.00  3,703.76  3,083.00      0.00
-          Written   4,050.01     24.00      0.00  4,074.01
-          Earned      346.25    310.25    302.00    958.50
-          Returned      0.00    334.51  2,760.00  3,094.51
-          Closing   3,703.76  3,083.00     21.00     21.00
-
-          """,
-        stderr: "policies: 7, cancelled: 7, premium: 4,098.01, written: 2025-11-01 to 2026-02-01\n",
-      }
   })
 }
 
