@@ -97,6 +97,36 @@ test "a policy may be cancelled at either end of a month, or on its expiry date"
   expect run(book, "--from 2026-01 --to 2026-03 --roll-forward") == success(tables, summary)
 }
 
+test "a policy may be written or cancelled on a leap day" with scenarios {
+  book = """
+    written,term_months,premium_cents,method,cancelled
+    2028-01-31,1,2900,daily,
+    2028-02-29,12,36500,daily,
+    2028-01-01,12,36600,daily,2028-02-29
+
+    """
+  tables = """
+    Unearned premium at each month's end
+
+    Written  2028-01  2028-02  2028-03
+    2028-01   363.00     0.00     0.00
+    2028-02        -   364.00   333.00
+    Reserve   363.00   364.00   333.00
+
+    Roll-forward of the reserve
+
+    Month     2028-01  2028-02  2028-03   Total
+    Opening      0.00   363.00   364.00    0.00
+    Written    395.00   365.00     0.00  760.00
+    Earned      32.00    57.00    31.00  120.00
+    Returned     0.00   307.00     0.00  307.00
+    Closing    363.00   364.00   333.00  333.00
+
+    """
+  summary = "policies: 3, cancelled: 1, premium: 760.00, written: 2028-01-01 to 2028-02-29"
+  expect run(book, "--from 2028-01 --to 2028-03 --roll-forward") == success(tables, summary)
+}
+
 test "a wrong cancellation stops the run, whatever the range" with scenarios {
   outside = "cancelled must be from the writing date to the expiry date"
   expect_refused(

@@ -13,6 +13,33 @@ test "a wrong policy stops the run, and its line is named" with scenarios {
   )
 }
 
+test "premiums that add up to more than 2^63 - 1 cents stop the run" with scenarios {
+  book = "{header}\n2026-01-15,12,9223372036854775807,daily\n\n2026-02-15,12,1,daily\n"
+  expect_refused(book, "line 4: the premiums add up to more than 2^63 - 1 cents")
+}
+
+test "an export is read in any order and case, with its repeated lines" with scenarios {
+  book = """
+    \u{feff}Insured, Method ,premium_cents,written,term_months
+    Ames,Rule-of-78, 7800 ,2026-01-15,12
+    Ames,Rule-of-78, 7800 ,2026-01-15,12
+    Bell,24THS,0,2025-12-01,6
+    Cole,24ths,5,2026-02-01,1
+
+    """
+  tables = """
+    Unearned premium at each month's end
+
+    Written  2026-01  2026-02
+    2026-01   132.00   110.00
+    2026-02        -     0.03
+    Reserve   132.00   110.03
+
+    """
+  summary = "policies: 4, cancelled: 0, premium: 156.05, written: 2025-12-01 to 2026-02-01"
+  expect run(book, "--from 2026-01 --to 2026-02", "map.PPM") == success(tables, summary)
+}
+
 test "ignored columns may share a name" with scenarios {
   book = """
     name,written,term_months,Name,premium_cents,method,name
@@ -54,6 +81,16 @@ test "a misnamed column of cancellations or refunds stops the run" with scenario
       "line 1: the header has no column refund_cents, but has \"{name}\"",
     )
   }
+}
+
+test "a repeated column is reported before a misnamed one" with scenarios {
+  book = """
+
+    {header},cancelled_on,refund_cents,Refund_Cents
+    2026-01-01,12,36500,daily,2026-02-01,100,100
+
+    """
+  expect_refused(book, "line 2: the header has more than one column refund_cents")
 }
 
 test "a name like cancel_reason is ignored beside the proper column" with scenarios {
@@ -103,6 +140,17 @@ test "quoted values on one line are read, with CRLF endings and empty lines" wit
     """
   summary = "policies: 3, cancelled: 0, premium: 493.00, written: 2026-01-15 to 2026-02-10"
   expect run(lines.join("\r\n") + "\r\n", "--from 2026-01 --to 2026-02") == success(tables, summary)
+}
+
+test "a space may be inside a value's quotes, but not outside them" with scenarios {
+  book = """
+    {header}
+    2026-01-01,12,36500," daily "
+    2026-01-01,12,36500, "daily"
+
+    """
+  advice = "put the whole cell in quotes, and double any quote inside it"
+  expect_refused(book, "\"an unquoted cell contains a quote, on line 3 ({advice})\"")
 }
 
 const line_break = "a quoted value has to end on its own line"

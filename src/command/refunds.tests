@@ -155,6 +155,33 @@ test "a negative Earned or Total is printed with its sign" with scenarios {
   expect run(book, "--from 2026-02 --to 2026-04 --roll-forward") == success(tables, summary)
 }
 
+test "the largest premium may be earned and then refunded whole" with scenarios {
+  book = """
+    {refund_header}
+    2026-01-10,1,9223372036854775807,rule of 78,2026-02-10,9223372036854775807
+
+    """
+  tables = """
+    Unearned premium at each month's end
+
+    Written  2026-02
+    Reserve     0.00
+
+    Roll-forward of the reserve
+
+    Month                        2026-02                       Total
+    Opening                         0.00                        0.00
+    Written                         0.00                        0.00
+    Earned    -92,233,720,368,547,758.07  -92,233,720,368,547,758.07
+    Returned   92,233,720,368,547,758.07   92,233,720,368,547,758.07
+    Closing                         0.00                        0.00
+
+    """
+  summary = "policies: 1, cancelled: 1, premium: 92,233,720,368,547,758.07"
+    + ", written: 2026-01-10 to 2026-01-10"
+  expect run(book, "--from 2026-02 --to 2026-02 --roll-forward") == success(tables, summary)
+}
+
 const annual = "2026-01-01,12,36500,daily"
 const bad_amount = "refund_cents must be empty or a whole number of cents, from 0 to the premium"
 
@@ -165,6 +192,10 @@ test "a refund above the premium stops the run, whatever the range" with scenari
     "{refund_header}\n{annual},2026-03-11,36500\n{annual},2026-03-11,36501\n",
     "line 3: {bad_amount}",
   )
+}
+
+test "a wrong refund is reported before a cancellation that's outside the term" with scenarios {
+  expect_refused("{refund_header}\n{annual},2027-01-02,36501\n", "line 2: {bad_amount}")
 }
 
 test "a refund that isn't in whole cents stops the run" with scenarios {

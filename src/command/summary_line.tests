@@ -43,6 +43,34 @@ test "a file with no policies has no dates on standard error" with scenarios {
     == success(tables, "policies: 0, cancelled: 0, premium: 0.00")
 }
 
+test "a file with no policies still has a roll-forward and a picture" with scenarios {
+  book = """
+
+    {refund_header}
+
+
+    """
+  tables = """
+    Unearned premium at each month's end
+
+    Written  2026-01  2026-02
+    Reserve     0.00     0.00
+
+    Roll-forward of the reserve
+
+    Month     2026-01  2026-02  Total
+    Opening      0.00     0.00   0.00
+    Written      0.00     0.00   0.00
+    Earned       0.00     0.00   0.00
+    Returned     0.00     0.00   0.00
+    Closing      0.00     0.00   0.00
+
+    """
+  summary = "policies: 0, cancelled: 0, premium: 0.00"
+  expect run(book, "--from 2026-01 --to 2026-02 --roll-forward", "map.ppm")
+    == success(tables, summary)
+}
+
 // There are few of these, so that a drawn file often repeats one. Some are in no month of the
 // range.
 table Entry | written: Str | premium: Int | cancelled: Str | refund: Str {
