@@ -12,8 +12,10 @@ from itertools import product
 from xml.etree import ElementTree
 
 SVG = "{http://www.w3.org/2000/svg}"
+COLUMNS = ["written", "term_months", "premium_cents", "method", "cancelled", "refund_cents"]
 ZERO_SHADE = bytes.fromhex("eef5f9")
-Policy = namedtuple("Policy", "written term premium method cancelled paid", defaults=[None, None])
+Policy = namedtuple("Policy", "written term premium method cancelled refund", defaults=[None, None])
+Table = namedtuple("Table", "months rows totals")
 Box = namedtuple("Box", "x y width height color")
 Label = namedtuple("Label", "x y text anchor dot is_turned color")
 
@@ -61,11 +63,12 @@ def unearned(policy, month):
     return (2 * premium * max(whole - earned, 0) + whole) // (2 * whole)
 
 
-def refund(policy):
-    written, term, premium, method, cancelled, paid = policy
+def returned(policy):
+    """Returns what a cancelled policy pays back: its refund, or else its method's share."""
+    written, term, premium, method, cancelled, refund = policy
     age = month_number(str(cancelled)) - month_number(str(written))
-    if paid is not None:
-        return paid
+    if refund is not None:
+        return refund
     if cancelled == written:
         return premium
     if method == "daily":
@@ -83,7 +86,7 @@ def to_date(policy, month):
     if month < month_number(str(policy.written)):
         return 0, 0, 0, 0
     if policy.cancelled and month >= month_number(str(policy.cancelled)):
-        return policy.premium, policy.premium - refund(policy), refund(policy), 0
+        return policy.premium, policy.premium - returned(policy), returned(policy), 0
     held = unearned(policy, month)
     return policy.premium, policy.premium - held, 0, held
 
@@ -116,12 +119,12 @@ def with_refunds(book):
 
     def pay(policy):
         if not policy.cancelled:
-            return policy._replace(paid=0)
+            return policy._replace(refund=0)
         _, earned, _, _ = to_date(policy, month_number(str(policy.cancelled)) - 1)
         held = policy.premium - earned
-        choices = [0, refund(policy) * 9 // 10, random.randint(0, held), held]
+        choices = [0, returned(policy) * 9 // 10, random.randint(0, held), held]
         choices += [random.randint(held, policy.premium), policy.premium]
-        return policy._replace(paid=random.choice(choices))
+        return policy._replace(refund=random.choice(choices))
 
     return [pay(policy) if random.random() < 0.8 else policy for policy in book]
 
@@ -138,47 +141,59 @@ def cents(text):
     return amount
 
 
-def output_of(command, policies):
-    """Returns what a run prints, having checked that its summary is of the whole book."""
-    ended = subprocess.run(command, check=True, capture_output=True, text=True)
+def write_book(policies):
+    """Writes book.csv, with only as many of the optional columns as these policies need."""
+    has_refunds = any(policy.refund is not None for policy in policies)
+    has_cancellations = any(policy.cancelled for policy in policies)
+    width = 6 if has_refunds else 5 if has_cancellations else 4
+    with open("book.csv", "w") as book:
+        for values in [COLUMNS, *policies]:
+            book.write(",".join("" if it is None else str(it) for it in values[:width]) + "\n")
+
+
+def run(policies, first, last, out, *flags, stdout=subprocess.PIPE, stderr=subprocess.PIPE):
+    """Runs the program on these policies, and returns how it ended."""
+    write_book(policies)
+    arguments = ["book.csv", "--from", first, "--to", last, "--out", out, *flags]
+    command = [os.environ["PROGRAM"], *arguments]
+    return subprocess.run(command, stdout=stdout, stderr=stderr, text=True)
+
+
+def summary_of(policies):
     cancelled = sum(policy.cancelled is not None for policy in policies)
     premium = money(sum(policy.premium for policy in policies))
     dates = [policy.written for policy in policies]
     span = f", written: {min(dates)} to {max(dates)}" if dates else ""
-    summary = f"policies: {len(policies)}, cancelled: {cancelled}, premium: {premium}{span}\n"
-    assert ended.stderr == summary
+    return f"policies: {len(policies)}, cancelled: {cancelled}, premium: {premium}{span}\n"
+
+
+def output_of(policies, first, last, out, *flags):
+    """Returns what a run prints, having checked that it succeeds and sums up the whole book."""
+    ended = run(policies, first, last, out, *flags)
+    assert (ended.returncode, ended.stderr) == (0, summary_of(policies))
     return ended.stdout
 
 
-def run(policies, first, last, out):
-    """Returns the printed months, rows and totals, having checked that each column adds up."""
-    with open("book.csv", "w") as book:
-        if any(policy.paid is not None for policy in policies):
-            book.write("written,term_months,premium_cents,method,cancelled,refund_cents\n")
-            for policy in policies:
-                book.write(",".join("" if it is None else str(it) for it in policy) + "\n")
-        elif any(policy.cancelled for policy in policies):
-            book.write("written,term_months,premium_cents,method,cancelled\n")
-            book.writelines("%s,%d,%d,%s,%s\n" % (*it[:4], it.cancelled or "") for it in policies)
-        else:
-            book.write("written,term_months,premium_cents,method\n")
-            book.writelines("%s,%d,%d,%s\n" % policy[:4] for policy in policies)
-    command = [os.environ["PROGRAM"], "book.csv", "--from", first, "--to", last, "--out", out]
-    printed = output_of(command, policies)
+def read_table(printed):
     header, *body, footer = [line.split() for line in printed.splitlines()[2:]]
-    months = [month_number(text) for text in header[1:]]
-    assert months == list(range(month_number(first), month_number(last) + 1))
     rows = {month_number(line[0]): [cents(text) for text in line[1:]] for line in body}
     assert len(rows) == len(body)
-    totals = [cents(text) for text in footer[1:]]
+    months = [month_number(text) for text in header[1:]]
+    return Table(months, rows, [cents(text) for text in footer[1:]])
+
+
+def table_of(policies, first, last, out):
+    """Returns a run's reserve table, having checked its months and that each column adds up."""
+    months, rows, totals = table = read_table(output_of(policies, first, last, out))
+    assert months == list(range(month_number(first), month_number(last) + 1))
     assert totals == [sum(row[at] or 0 for row in rows.values()) for at in range(len(months))]
-    return months, rows, totals
+    return table
 
 
 def audit_amounts(policies, months, rows):
     expected = {}
     for policy in policies:
-        start = month_number(str(policy[0]))
+        start = month_number(str(policy.written))
         row = expected.setdefault(start, [None if month < start else 0 for month in months])
         for at, month in enumerate(months):
             if month >= start:
@@ -187,10 +202,9 @@ def audit_amounts(policies, months, rows):
 
 
 def audit_roll_forward(policies, first, last):
-    """Works each column out from the amounts to date at its two ends, for the book last run."""
-    command = [os.environ["PROGRAM"], "book.csv", "--from", first, "--to", last, "--out"]
-    plain = output_of(command + ["plain.svg"], policies)
-    printed = output_of(command + ["rolled.svg", "--roll-forward"], policies)
+    """Works each column out from the amounts to date at its two ends."""
+    plain = output_of(policies, first, last, "plain.svg")
+    printed = output_of(policies, first, last, "rolled.svg", "--roll-forward")
     assert filecmp.cmp("plain.svg", "rolled.svg", shallow=False)
     before, table = printed.split("\nRoll-forward of the reserve\n\n")
     assert before == plain
@@ -371,8 +385,8 @@ for book, first, last in [
     (with_refunds(with_cancellations(random_book(3000, 2023, 6))), "2027-06", "2028-05"),
     (with_refunds(with_cancellations(random_book(40, 2026, 1))), "2025-12", "2030-01"),
 ]:
-    months, rows, totals = run(book, first, last, "map.svg")
-    assert run(book, first, last, "map.ppm") == (months, rows, totals)
+    months, rows, totals = table_of(book, first, last, "map.svg")
+    assert table_of(book, first, last, "map.ppm") == (months, rows, totals)
     audit_amounts(book, months, rows)
     audit_roll_forward(book, first, last)
     size, boxes, labels = read_svg()
@@ -382,7 +396,7 @@ for book, first, last in [
 # A large book, whose last reserve is worked out again, and then the longest range, in both formats
 # and at each end of the calendar.
 book = random_book(500_000, 2017, 10)
-months, _, totals = run(book, "2017-01", "2026-12", "map.ppm")
+months, _, totals = table_of(book, "2017-01", "2026-12", "map.ppm")
 assert totals[-1] == sum(unearned(policy, months[-1]) for policy in book)
 for book, first, last in [
     (random_book(30, 1, 49), "0000-01", "0049-12"),
@@ -390,27 +404,26 @@ for book, first, last in [
     (random_book(30, 9950, 46), "9950-01", "9999-12"),
     (with_cancellations(random_book(30, 9950, 46)), "9950-01", "9999-12"),
 ]:
-    months, rows, totals = run(book, first, last, "map.svg")
-    assert run(book, first, last, "map.ppm") == (months, rows, totals)
+    months, rows, totals = table_of(book, first, last, "map.svg")
+    assert table_of(book, first, last, "map.ppm") == (months, rows, totals)
     audit_amounts(book, months, rows)
     audit_roll_forward(book, first, last)
 
 # The roll-forward of a large book with cancellations.
 book = with_cancellations(random_book(100_000, 2024, 3))
-run(book, "2026-01", "2026-03", "map.svg")
+table_of(book, "2026-01", "2026-03", "map.svg")
 audit_roll_forward(book, "2026-01", "2026-03")
 
 # Refunds change its roll-forward, but neither its reserve table nor its picture.
-reserves = run(book, "2026-01", "2026-03", "no_refunds.svg")
+reserves = table_of(book, "2026-01", "2026-03", "no_refunds.svg")
 book = with_refunds(book)
-assert run(book, "2026-01", "2026-03", "map.svg") == reserves
+assert table_of(book, "2026-01", "2026-03", "map.svg") == reserves
 assert filecmp.cmp("no_refunds.svg", "map.svg", shallow=False)
 audit_roll_forward(book, "2026-01", "2026-03")
 
 # A run doesn't succeed without its summary, and has none if its table is lost.
-command = [os.environ["PROGRAM"], *"book.csv --from 2026-01 --to 2026-01 --out map.svg".split()]
 unread, closed_pipe = os.pipe()
 os.close(unread)
-assert subprocess.run(command, stdout=subprocess.DEVNULL, stderr=closed_pipe).returncode == 1
-ended = subprocess.run(command, stdout=closed_pipe, stderr=subprocess.PIPE, text=True)
+assert run(book, "2026-01", "2026-01", "map.svg", stderr=closed_pipe).returncode == 1
+ended = run(book, "2026-01", "2026-01", "map.svg", stdout=closed_pipe)
 assert ended.returncode == 1 and "policies: " not in ended.stderr
