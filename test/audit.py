@@ -225,9 +225,9 @@ def audit_roll_forward(policies, first, last):
     assert list(zip(*(map(cents, line[1:]) for line in body))) == expected
 
 
-def read_svg():
+def read_svg(path):
     """Returns the picture's size, its rectangles in the order they're painted, and its labels."""
-    svg = ElementTree.parse("map.svg").getroot()
+    svg = ElementTree.parse(path).getroot()
     left, top, width, height = map(int, svg.get("viewBox").split())
     assert (left, top) == (0, 0)
     boxes = [
@@ -325,10 +325,10 @@ def audit_heatmap(boxes, labels, months, rows, totals):
         assert contrast >= 1.2 if amount else color == ZERO_SHADE
 
 
-def audit_ppm(size, boxes, labels):
+def audit_ppm(path, size, boxes, labels):
     """Paints the SVG again, and expects the same pixels. Of a caption, it only checks the ink."""
     width, height = size
-    with open("map.ppm", "rb") as ppm:
+    with open(path, "rb") as ppm:
         magic, stated_size, depth, pixels = ppm.read().split(b"\n", 3)
     assert (magic, stated_size, depth) == (b"P6", b"%d %d" % size, b"255")
     expected = bytearray(b"\xff" * (width * height * 3))
@@ -363,67 +363,110 @@ def audit_ppm(size, boxes, labels):
     assert pixels == expected
 
 
-random.seed(78)
-for book, first, last in [
-    (random_book(3000, 2023, 6), "2027-06", "2028-05"),
-    (random_book(3000, 2023, 6), "2024-01", "2031-12"),
-    ([Policy(date(2026, 1, 31), 13, 2**63 - 1, "daily")], "2025-12", "2027-03"),
-    # Every line three times over, with the most columns that show amounts and then one more.
-    (sorted(random_book(40, 2026, 1) * 3), "2026-01", "2027-06"),
-    (sorted(random_book(40, 2026, 1) * 3), "2026-01", "2027-07"),
-    # A few cents beside millions.
-    (
-        [Policy(date(2026, 1, 1), 12, 10**9, "daily"), Policy(date(2026, 2, 1), 12, 9, "daily")],
-        "2026-01",
-        "2027-12",
-    ),
+def audit_tables(policies, first, last, svg, ppm):
+    """Checks both printed tables, and returns the reserve table that both pictures should show."""
+    table = table_of(policies, first, last, svg)
+    assert table_of(policies, first, last, ppm) == table
+    audit_amounts(policies, table.months, table.rows)
+    audit_roll_forward(policies, first, last)
+    return table
+
+
+def audit_tables_and_pictures(policies, first, last):
+    table = audit_tables(policies, first, last, "map.svg", "map.ppm")
+    size, boxes, labels = read_svg("map.svg")
+    audit_heatmap(boxes, labels, *table)
+    audit_ppm("map.ppm", size, boxes, labels)
+
+
+def check_ordinary_books():
+    audit_tables_and_pictures(random_book(3000, 2023, 6), "2027-06", "2028-05")
+    audit_tables_and_pictures(random_book(3000, 2023, 6), "2024-01", "2031-12")
+
+
+def check_repeated_lines():
+    """The ranges have the most columns that show amounts, and then one more."""
+    for last in ["2027-06", "2027-07"]:
+        audit_tables_and_pictures(sorted(random_book(40, 2026, 1) * 3), "2026-01", last)
+
+
+def check_extreme_amounts():
+    largest = [Policy(date(2026, 1, 31), 13, 2**63 - 1, "daily")]
+    audit_tables_and_pictures(largest, "2025-12", "2027-03")
+
+    millions = Policy(date(2026, 1, 1), 12, 10**9, "daily")
+    a_few_cents = Policy(date(2026, 2, 1), 12, 9, "daily")
+    audit_tables_and_pictures([millions, a_few_cents], "2026-01", "2027-12")
+
     # Fewer cents than the legend has slices, and then nothing at all.
-    ([Policy(date(2028, 2, 29), 12, 3, "rule of 78")], "2028-01", "2029-02"),
-    ([], "2026-01", "2026-01"),
-    (with_cancellations(random_book(3000, 2023, 6)), "2027-06", "2028-05"),
-    (with_cancellations(random_book(40, 2026, 1)), "2025-12", "2030-01"),
-    (with_refunds(with_cancellations(random_book(3000, 2023, 6))), "2027-06", "2028-05"),
-    (with_refunds(with_cancellations(random_book(40, 2026, 1))), "2025-12", "2030-01"),
+    three_cents = [Policy(date(2028, 2, 29), 12, 3, "rule of 78")]
+    audit_tables_and_pictures(three_cents, "2028-01", "2029-02")
+    audit_tables_and_pictures([], "2026-01", "2026-01")
+
+
+def check_cancellations():
+    audit_tables_and_pictures(with_cancellations(random_book(3000, 2023, 6)), "2027-06", "2028-05")
+    audit_tables_and_pictures(with_cancellations(random_book(40, 2026, 1)), "2025-12", "2030-01")
+
+
+def check_refunds():
+    book = with_refunds(with_cancellations(random_book(3000, 2023, 6)))
+    audit_tables_and_pictures(book, "2027-06", "2028-05")
+    book = with_refunds(with_cancellations(random_book(40, 2026, 1)))
+    audit_tables_and_pictures(book, "2025-12", "2030-01")
+
+
+def check_longest_ranges():
+    """Tries 600 months in both formats, and at each end of the calendar."""
+    for book, first, last in [
+        (random_book(30, 1, 49), "0000-01", "0049-12"),
+        (random_book(30, 2026, 50), "2026-07", "2076-06"),
+        (random_book(30, 9950, 46), "9950-01", "9999-12"),
+        (with_cancellations(random_book(30, 9950, 46)), "9950-01", "9999-12"),
+    ]:
+        audit_tables(book, first, last, "map.svg", "map.ppm")
+
+
+def check_large_book():
+    """Works only the last reserve out again, since all of them would take minutes."""
+    book = random_book(500_000, 2017, 10)
+    months, _, totals = table_of(book, "2017-01", "2026-12", "map.ppm")
+    assert totals[-1] == sum(unearned(policy, months[-1]) for policy in book)
+
+
+def check_large_book_with_refunds():
+    """Refunds change its roll-forward, but neither its reserve table nor its picture."""
+    cancelled = with_cancellations(random_book(100_000, 2024, 3))
+    refunded = with_refunds(cancelled)
+    table = table_of(cancelled, "2026-01", "2026-03", "cancelled.svg")
+    assert table_of(refunded, "2026-01", "2026-03", "refunded.svg") == table
+    assert filecmp.cmp("cancelled.svg", "refunded.svg", shallow=False)
+    audit_roll_forward(cancelled, "2026-01", "2026-03")
+    audit_roll_forward(refunded, "2026-01", "2026-03")
+
+
+def check_lost_output():
+    """A run doesn't succeed without its summary, and has none if its table is lost."""
+    book = with_refunds(with_cancellations(random_book(100_000, 2024, 3)))
+    unread, closed_pipe = os.pipe()
+    os.close(unread)
+    assert run(book, "2026-01", "2026-01", "map.svg", stderr=closed_pipe).returncode == 1
+    ended = run(book, "2026-01", "2026-01", "map.svg", stdout=closed_pipe)
+    assert ended.returncode == 1 and "policies: " not in ended.stderr
+    os.close(closed_pipe)
+
+
+# Each check starts from the same seed, so it draws the same books whatever runs before it.
+for check in [
+    check_ordinary_books,
+    check_repeated_lines,
+    check_extreme_amounts,
+    check_cancellations,
+    check_refunds,
+    check_longest_ranges,
+    check_large_book,
+    check_large_book_with_refunds,
+    check_lost_output,
 ]:
-    months, rows, totals = table_of(book, first, last, "map.svg")
-    assert table_of(book, first, last, "map.ppm") == (months, rows, totals)
-    audit_amounts(book, months, rows)
-    audit_roll_forward(book, first, last)
-    size, boxes, labels = read_svg()
-    audit_heatmap(boxes, labels, months, rows, totals)
-    audit_ppm(size, boxes, labels)
-
-# A large book, whose last reserve is worked out again, and then the longest range, in both formats
-# and at each end of the calendar.
-book = random_book(500_000, 2017, 10)
-months, _, totals = table_of(book, "2017-01", "2026-12", "map.ppm")
-assert totals[-1] == sum(unearned(policy, months[-1]) for policy in book)
-for book, first, last in [
-    (random_book(30, 1, 49), "0000-01", "0049-12"),
-    (random_book(30, 2026, 50), "2026-07", "2076-06"),
-    (random_book(30, 9950, 46), "9950-01", "9999-12"),
-    (with_cancellations(random_book(30, 9950, 46)), "9950-01", "9999-12"),
-]:
-    months, rows, totals = table_of(book, first, last, "map.svg")
-    assert table_of(book, first, last, "map.ppm") == (months, rows, totals)
-    audit_amounts(book, months, rows)
-    audit_roll_forward(book, first, last)
-
-# The roll-forward of a large book with cancellations.
-book = with_cancellations(random_book(100_000, 2024, 3))
-table_of(book, "2026-01", "2026-03", "map.svg")
-audit_roll_forward(book, "2026-01", "2026-03")
-
-# Refunds change its roll-forward, but neither its reserve table nor its picture.
-reserves = table_of(book, "2026-01", "2026-03", "no_refunds.svg")
-book = with_refunds(book)
-assert table_of(book, "2026-01", "2026-03", "map.svg") == reserves
-assert filecmp.cmp("no_refunds.svg", "map.svg", shallow=False)
-audit_roll_forward(book, "2026-01", "2026-03")
-
-# A run doesn't succeed without its summary, and has none if its table is lost.
-unread, closed_pipe = os.pipe()
-os.close(unread)
-assert run(book, "2026-01", "2026-01", "map.svg", stderr=closed_pipe).returncode == 1
-ended = run(book, "2026-01", "2026-01", "map.svg", stdout=closed_pipe)
-assert ended.returncode == 1 and "policies: " not in ended.stderr
+    random.seed(78)
+    check()
