@@ -289,3 +289,10 @@ proof fn rounding_keeps_order(smaller: Share, larger: Share, premium: Cents) {
   // The larger is rounded down by less than half a cent, so the smaller can't be rounded past it.
   prove 2 * premium * larger.left < (2 * larger.of(premium) + 1) * larger.whole
 }
+
+// The table and the heatmap are made from these amounts alone.
+pub proof fn refund_leaves_the_reserve(policy: Policy, other: Policy, month: YearMonth) {
+  require Policy { ..policy, cancelled: none } == Policy { ..other, cancelled: none }
+  require policy.cancelled?.day == other.cancelled?.day
+  claim policy.unearned(month) == other.unearned(month)
+}

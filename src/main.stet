@@ -3,6 +3,7 @@ import io
 import time { YearMonth }
 import ./drawing { Drawing }
 import ./heatmap
+import ./movement
 import ./policy_file
 import ./ppm
 import ./report
@@ -31,7 +32,7 @@ Options is cli.Cli {
 }
 
 fn Options.valuation_months(self) -> List<YearMonth> {
-  claim result == @first.through(@last) and roll_forward.are_consecutive(result)
+  claim result == @first.through(@last) and movement.are_consecutive(result)
 
   @first.through(@last)
 }
