@@ -58,6 +58,14 @@ pub spec fn total_fits(policies: [Policy]) -> Bool {
   policies.sum(policy => policy.premium) <= Int.max_value()
 }
 
+// A sum of parts of the premiums can't overflow at any point on the way.
+pub proof fn parts_fit(policies: [Policy], part_of: fn(Policy) -> Int) {
+  require total_fits(policies)
+  require every policy in policies { 0 <= part_of(policy) <= policy.premium }
+  claim policies.sum(part_of) <= Int.max_value()
+  claim every count in 0..=policies.size { 0 <= policies[..count].sum(part_of) <= Int.max_value() }
+}
+
 // The first day without cover: the same day of the month as the writing date, or the month's last
 // day if it's too short for that.
 fn Policy.expiry(self) -> Date {

@@ -1,6 +1,6 @@
 // The reserve table: unearned premium by writing month and valuation month.
 import time { YearMonth }
-import ./earning { Cents, Policy, total_fits }
+import ./earning { Cents, Policy, parts_fit, total_fits }
 
 // A row has a cell for each valuation month, which is none before the row's own month.
 pub data Row { written: YearMonth, cells: List<Cents?> }
@@ -39,13 +39,7 @@ pub fn reserve(policies: [Policy], month: YearMonth) -> Cents {
   claim never panics
   claim result == policies.sum(policy => held(policy, month))
 
-  prove every count in 0..=policies.size {
-    0 <= policies[..count].sum(policy => held(policy, month)) <= Int.max_value()
-  } by {
-    sum_le(policies[..count], policy => held(policy, month), policy => policy.premium)
-    sum_join(policies[..count], policies[count..], policy => policy.premium)
-  }
-
+  proof parts_fit(policies, policy => held(policy, month))
   policies.sum(policy => held(policy, month))
 }
 

@@ -1,6 +1,6 @@
 // The roll-forward: why the reserve moved in each valuation month.
 import time { YearMonth }
-import ./earning { Cents, Policy, total_fits }
+import ./earning { Cents, Policy, parts_fit, total_fits }
 import ./movement { are_consecutive, earned_of, opening_of, written_of }
 import ./reserve { Table, held }
 
@@ -86,14 +86,6 @@ fn add_up(policies: [Policy], part_of: fn(Policy) -> Int) -> Cents {
 
   proof parts_fit(policies, part_of)
   policies.sum(part_of)
-}
-
-// A sum of parts of the premiums can't overflow at any point on the way.
-proof fn parts_fit(policies: [Policy], part_of: fn(Policy) -> Int) {
-  require total_fits(policies)
-  require every policy in policies { 0 <= part_of(policy) <= policy.premium }
-  claim policies.sum(part_of) <= Int.max_value()
-  claim every count in 0..=policies.size { 0 <= policies[..count].sum(part_of) <= Int.max_value() }
 }
 
 // What a policy brings to the first `count` months: its opening amount, or else its premium if it's
