@@ -1,4 +1,6 @@
 // The roll-forward: why the reserve moved in each valuation month.
+part roll_forward_proofs
+
 import time { YearMonth }
 import ./earning { Cents, Policy, parts_fit, total_fits }
 import ./movement { are_consecutive, earned_of, opening_of, written_of }
@@ -9,6 +11,11 @@ import ./reserve { Table, held }
 pub data Column { opening: Cents, written: Cents, earned: Int, returned: Cents, closing: Cents }
 
 spec fn Column.balances(self) -> Bool { @opening + @written - @earned - @returned == @closing }
+
+// Earned is the rest of the movement.
+fn balanced(opening: Cents, written: Cents, returned: Cents, closing: Cents) -> Column {
+  Column { opening, written, earned: opening + written - returned - closing, returned, closing }
+}
 
 pub type RollForward {
   pub readonly months: List<YearMonth>,
@@ -66,17 +73,7 @@ fn month_column(policies: [Policy], month: YearMonth, opening: Cents, closing: C
     earned_is_the_rest(policies, month)
   }
 
-  Column { opening, written, earned: opening + written - returned - closing, returned, closing }
-}
-
-proof fn earned_is_the_rest(policies: [Policy], month: YearMonth) {
-  claim policies.sum(policy => earned_of(policy, month))
-    == policies.sum(policy => opening_of(policy, month))
-      + policies.sum(policy => written_of(policy, month))
-      - policies.sum(policy => policy.returned(month))
-      - policies.sum(policy => held(policy, month))
-
-  if policies.size > 0 { earned_is_the_rest(policies[..policies.size - 1], month) }
+  balanced(opening, written, returned, closing)
 }
 
 fn add_up(policies: [Policy], part_of: fn(Policy) -> Int) -> Cents {
@@ -86,19 +83,6 @@ fn add_up(policies: [Policy], part_of: fn(Policy) -> Int) -> Cents {
 
   proof parts_fit(policies, part_of)
   policies.sum(part_of)
-}
-
-// What a policy brings to the first `count` months: its opening amount, or else its premium if it's
-// written in one of them.
-spec fn brought_in(policy: Policy, first: YearMonth, count: Int) -> Int {
-  opening_of(policy, first) + if 0 <= -policy.age(first) < count { policy.premium } else { 0 }
-}
-
-// What a policy returns in the first `count` months.
-spec fn paid_out(policy: Policy, first: YearMonth, count: Int) -> Int {
-  ending = policy.cancelled else return 0
-  month = ending.day.year_month()
-  if 0 <= first.months_until(month) < count { policy.returned(month) } else { 0 }
 }
 
 // Explains the booked reserves in a table that was made from these policies.
@@ -114,12 +98,10 @@ pub fn explain(policies: [Policy], booked: Table) -> RollForward {
     is_column_of(column, policies, booked.months[at]) and column.closing == booked.reserves[at]
   }
 
-  first = booked.months[0]
-  opening = opening_reserve(policies, first)
-  var total = Column { opening, written: 0, earned: 0, returned: 0, closing: opening }
+  opening = opening_reserve(policies, booked.months[0])
   var columns = List<Column>()
   for at, month in booked.months {
-    // The columns so far are right, and `total` is their total.
+    // The columns so far are right, and each opens as the one before it closed.
     invariant columns.size == at and every i, done in columns {
       is_column_of(done, policies, booked.months[i])
         and done.balances()
@@ -127,30 +109,21 @@ pub fn explain(policies: [Policy], booked: Table) -> RollForward {
         and done.closing == booked.reserves[i]
     }
 
-    invariant total.opening == opening
-      and total.written == columns.sum(done => done.written)
-      and total.earned == columns.sum(done => done.earned)
-      and total.returned == columns.sum(done => done.returned)
-      and total.closing == if at == 0 { opening } else { booked.reserves[at - 1] }
-
-    // No total can overflow, since each policy comes in once and is returned at most once.
-    invariant total.balances()
-    invariant total.opening + total.written == policies.sum(policy => brought_in(policy, first, at))
-    invariant total.returned == policies.sum(policy => paid_out(policy, first, at))
-
-    column = month_column(policies, month, total.closing, booked.reserves[at])
-    prove total.opening + total.written + column.written
-      == policies.sum(policy => brought_in(policy, first, at + 1))
-    proof parts_fit(policies, policy => brought_in(policy, first, at + 1))
-    prove total.returned + column.returned
-      == policies.sum(policy => paid_out(policy, first, at + 1))
-    proof parts_fit(policies, policy => paid_out(policy, first, at + 1) + held(policy, month))
-    total.written += column.written
-    total.earned += column.earned
-    total.returned += column.returned
-    total.closing = column.closing
-    columns.push(column)
+    before = if at == 0 { opening } else { booked.reserves[at - 1] }
+    columns.push(month_column(policies, month, before, booked.reserves[at]))
   }
 
-  RollForward { months: booked.months, columns, total }
+  proof range_fits(policies, booked.months, columns)
+  proof earned_adds_up(columns)
+  RollForward { months: booked.months, columns, total: total_of(columns) }
+}
+
+fn total_of(columns: [Column]) -> Column {
+  proved require columns.size > 0 and totals_fit(columns)
+  claim never panics
+
+  opening = columns[0].opening
+  written = columns.sum(column => column.written)
+  returned = columns.sum(column => column.returned)
+  balanced(opening, written, returned, columns[columns.size - 1].closing)
 }
