@@ -10,6 +10,30 @@ pub fn cancel(original: Policy, day: Str, refund: Cents? = none) -> Policy {
   Policy { ..original, cancelled: Frozen.of(Cancellation { day: date(day), refund }) }
 }
 
+// Drawn policies are written on one of these days, which span more than a year. Their terms are
+// short enough for a test to go through every day of them.
+pub type Day = Int where 0 <= it <= 400
+pub type ShortTerm = Int where 1 <= it <= 40
+
+// A policy of any premium that's written in 2027 or soon after, and a day to cancel it on.
+pub data DrawnCover { day: Day, term: ShortTerm, method: Method, days_covered: u16 }
+
+pub fn DrawnCover.written(self) -> Date {
+  date("2027-01-01").plus_days(@day) else panic("in range")
+}
+
+pub fn DrawnCover.expiry(self) -> Date { @written().plus_months(@term) else panic("in range") }
+
+// This may be any day from the writing date to the expiry date, both included.
+pub fn DrawnCover.stopped(self) -> Date {
+  days = @written().through(@expiry())
+  days[@days_covered % days.size]
+}
+
+pub fn DrawnCover.policy(self, premium: Cents) -> Policy {
+  Policy { written: @written(), term: @term, premium, method: @method }
+}
+
 test "daily earning counts the days of cover after the month's end" {
   annual = policy("2026-01-15", 12, 36_500, :daily)
   expect annual.unearned(month("2025-12")) is none
@@ -118,7 +142,7 @@ test "a refund may be more than the method's share" {
   expect return_on("2027-01-15", policy("2026-01-15", 12, 36_500, :daily), 36_500) == 36_500
 }
 
-type ShortTerm = Int where 1 <= it <= 40
+// From the start of 2098, these reach past 2100, which isn't a leap year.
 type DayOffset = Int where 0 <= it <= 1500
 type MonthOffset = Int where 0 <= it <= 45
 

@@ -1,4 +1,4 @@
-import ./earning { cancel, policy }
+import ./earning { DrawnCover, cancel, policy }
 
 const required_names: List<Text> = ["written", "term_months", "premium_cents", "method"]
 const header = "written,term_months,premium_cents,method\n"
@@ -212,24 +212,16 @@ test "a refund may be more than was unearned at the end of the month before, up 
   expect parse("{start},{held.premium + 1}") fails InvalidLine { line: 2, problem: :bad_refund }
 }
 
-type Day = Int where 0 <= it <= 364
-type ShortTerm = Int where 1 <= it <= 14
-
 // This starts from a line of the file, since a drawn Policy only has the refunds that it allows.
 test "a cancelled policy may have any refund from zero to its premium, on any day of its term" (
-  day: Day,
-  term: ShortTerm,
+  cover: DrawnCover,
   premium: Cents,
-  method: Method,
-  days_covered: u16,
   drawn: Cents,
 ) {
-  written = earning.month("2027-01").first_day().plus_days(day) else panic("in range")
-  cover = written.through(written.plus_months(term) else panic("in range"))
-  stopped = each(cover[days_covered % cover.size], cover[cover.size - 1])
+  stopped = each(cover.stopped(), cover.expiry())
   paid = each(0, drawn % max(premium, 1), premium)
-  expect parse("{refund_header}{written},{term},{premium},{method.label},{stopped},{paid}")
-    == [cancel(Policy { written, term, premium, method }, "{stopped}", paid)]
+  row = "{cover.written()},{cover.term},{premium},{cover.method.label},{stopped},{paid}"
+  expect parse("{refund_header}{row}") == [cancel(cover.policy(premium), "{stopped}", paid)]
 }
 
 test "in the writing month, even the largest premium may be refunded whole" {

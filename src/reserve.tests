@@ -1,4 +1,4 @@
-import ./earning { Method, month, policy }
+import ./earning { Day, Method, ShortTerm, month, policy }
 
 // Three months of business, out of order, with every method and with cents that don't divide.
 pub fn sample_table() -> Table {
@@ -35,9 +35,6 @@ test "business that expired before the range, or comes after it, has no row" {
   expect tabulated.rows.is_empty()
   expect tabulated.reserves == [0]
 }
-
-type Day = Int where 0 <= it <= 400
-type ShortTerm = Int where 1 <= it <= 14
 
 test "matches a table that's filled in a cell at a time" (
   drawn: List<(Day, ShortTerm, u32, Method)>,

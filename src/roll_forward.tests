@@ -1,4 +1,5 @@
-import ./earning { Method, cancel, month, policy }
+import time { Date }
+import ./earning { DrawnCover, cancel, month, policy }
 
 fn explained(policies: [Policy], first: Str, last: Str) -> RollForward {
   explain(policies, reserve.tabulate(policies, month(first).through(month(last))))
@@ -51,30 +52,27 @@ test "refunds that take back 2^63 - 1 cents are exact" {
     == Column { opening: 0, written: most, earned: 0, returned: most, closing: 0 }
 }
 
-type Day = Int where 0 <= it <= 364
-type ShortTerm = Int where 1 <= it <= 14
+// These months start before any drawn policy is written, and end after it has expired.
+fn whole_life(drawn: Policy) -> RollForward { explained([drawn], "2026-12", "2031-08") }
+
+fn column_of(day: Date) -> Int { month("2026-12").months_until(day.year_month()) }
 
 test "a policy earns or returns all its premium, and a cancellation leaves earlier months alone" (
-  day: Day,
-  term: ShortTerm,
+  cover: DrawnCover,
   cents: u32,
-  method: Method,
-  days_covered: u16,
 ) {
-  written = month("2027-01").first_day().plus_days(day) else panic("in range")
-  cover = written.through(written.plus_months(term) else panic("in range"))
-  stopped = cover[days_covered % cover.size]
+  stopped = cover.stopped()
 
   // Rounding matters most when there are fewer cents than months.
   premium = each(cents, cents % 8)
-  in_force = Policy { written, term, premium, method }
-  whole_term = explained([in_force], "2026-12", "2029-03")
-  cut_short = explained([cancel(in_force, "{stopped}")], "2026-12", "2029-03")
+  in_force = cover.policy(premium)
+  whole_term = whole_life(in_force)
+  cut_short = whole_life(cancel(in_force, "{stopped}"))
 
   expect whole_term.total
     == Column { opening: 0, written: premium, earned: premium, returned: 0, closing: 0 }
   expect cut_short.total.earned + cut_short.total.returned == premium
-  at = month("2026-12").months_until(stopped.year_month())
+  at = column_of(stopped)
   expect cut_short.columns[..at] == whole_term.columns[..at]
   expect cut_short.columns[at].returned == cut_short.total.returned
   for column in cut_short.columns[at + 1..] {
@@ -83,26 +81,21 @@ test "a policy earns or returns all its premium, and a cancellation leaves earli
 }
 
 test "a refund is counted once, in its own month, and only moves premium between two lines" (
-  day: Day,
-  term: ShortTerm,
+  cover: DrawnCover,
   premium: u32,
-  method: Method,
-  days_covered: u16,
   drawn: u32,
 ) {
-  written = month("2027-01").first_day().plus_days(day) else panic("in range")
-  cover = written.through(written.plus_months(term) else panic("in range"))
-  stopped = cover[days_covered % cover.size]
-  in_force = Policy { written, term, premium, method }
-  var expected = copy explained([cancel(in_force, "{stopped}")], "2026-12", "2029-03").columns
+  stopped = cover.stopped()
+  in_force = cover.policy(premium)
+  var expected = copy whole_life(cancel(in_force, "{stopped}")).columns
 
   // A refund of more than the policy brings to its last month takes back what was earned.
-  edit last = expected[month("2026-12").months_until(stopped.year_month())]
+  edit last = expected[column_of(stopped)]
   brought = last.opening + last.written
   paid = each(0, drawn % (brought + 1), brought, drawn % (Int(premium) + 1), premium)
   last.returned = paid
   last.earned = brought - paid
-  refunded = explained([cancel(in_force, "{stopped}", paid)], "2026-12", "2029-03")
+  refunded = whole_life(cancel(in_force, "{stopped}", paid))
   expect refunded.columns == expected
   expect refunded.total
     == Column { opening: 0, written: premium, earned: premium - paid, returned: paid, closing: 0 }
