@@ -2,14 +2,22 @@ import ./earning { DrawnCover, cancel, policy }
 
 const required_names: List<Text> = ["written", "term_months", "premium_cents", "method"]
 const header = "written,term_months,premium_cents,method\n"
-const long_header = "written,term_months,premium_cents,method,cancelled\n"
+const cancelled_header = "written,term_months,premium_cents,method,cancelled\n"
 const refund_header = "written,term_months,premium_cents,method,cancelled,refund_cents\n"
+
+// Where a fifth column may go among the four that are required.
+type Position = Int where 0 <= it <= 4
+
+fn with_column(take cells: List<Text>, position: Position, value: Text) -> Text {
+  cells.insert(position, value)
+  cells.join(",")
+}
 
 test "any policy that's written out reads back the same" (original: Policy) {
   row = "{original.written},{original.term},{original.premium},{original.method.label}"
   expect parse("{header}{row}") == [Policy { ..original, cancelled: none }]
   cancelled = original.cancelled.map(ending => "{ending.day}") else ""
-  expect parse("{long_header}{row},{cancelled}")
+  expect parse("{cancelled_header}{row},{cancelled}")
     == [if cancelled == "" { original } else { cancel(original, cancelled) }]
   refund = original.cancelled?.refund.map(paid => "{paid}") else ""
   expect parse("{refund_header}{row},{cancelled},{refund}") == [original]
@@ -29,7 +37,7 @@ table Mistake   | row: Str                                   | problem: Problem 
   part_month    | "2026-01-01,1.5,100,daily"                 | :bad_term
   last_year     | "9999-01-01,12,100,daily"                  | :late_expiry
   endless       | "2026-01-01,9223372036854775807,100,daily" | :late_expiry
-  refund        | "2026-01-01,12,-1,daily"                   | :bad_premium
+  below_zero    | "2026-01-01,12,-1,daily"                   | :bad_premium
   dollars       | "2026-01-01,12,100.00,daily"               | :bad_premium
   blank_premium | "2026-01-01,12,,daily"                     | :bad_premium
   huge_premium  | "2026-01-01,12,9223372036854775808,daily"  | :bad_premium
@@ -130,7 +138,7 @@ test "a header with two columns of cancellations is refused, in either spelling"
 
 test "a cancellation that isn't a date is refused" {
   value = each("no", "0", "2026-03", "2026-02-29", "10/03/2026")
-  expect parse("{long_header}\n2026-01-15,12,100,daily,{value}") fails InvalidLine {
+  expect parse("{cancelled_header}\n2026-01-15,12,100,daily,{value}") fails InvalidLine {
     line: 3,
     problem: :bad_cancelled,
   }
@@ -146,7 +154,7 @@ table Cover   | written: Str | term: Term | day_before: Str | expiry: Str  | day
 test "a cancellation may be from the writing date to the expiry date, and no further" {
   cover = each(Cover.all)
   method = each(Method.all)
-  start = "{long_header}{cover.written},{cover.term},100,{method.label}"
+  start = "{cancelled_header}{cover.written},{cover.term},100,{method.label}"
   for day in [cover.written, cover.expiry] {
     expect parse("{start},{day}") == [cancel(policy(cover.written, cover.term, 100, method), day)]
   }
@@ -162,7 +170,7 @@ test "the column of refunds may be in any case, and a blank isn't the same as ze
   rows = [each("", "  ", "\"\""), "0", each("60", " 60 ", "060", "+60", "\"60\"")].map(
     value => "{value},2026-01-15,12,100,daily,2026-03-10"
   )
-  expect parse("{name},{long_header}{rows.join("\n")}") == [
+  expect parse("{name},{cancelled_header}{rows.join("\n")}") == [
     cancel(annual, "2026-03-10"),
     cancel(annual, "2026-03-10", 0),
     cancel(annual, "2026-03-10", 60),
@@ -195,21 +203,21 @@ test "a policy that isn't cancelled has no refund, even in a file with no cancel
 }
 
 // Each is for a year from 2026-01-15.
-table Held   | premium: Cents | method: Method  | cancelled: Str | unearned: Cents {
-  next_month | 36_500         | :daily          | "2026-02-01"   | 34_800
-  by_halves  | 2_400          | :twenty_fourths | "2026-03-31"   | 2_100
-  rounded_up | 100            | :rule_of_78     | "2026-02-28"   | 85
-  at_expiry  | 36_500         | :daily          | "2027-01-15"   | 1_400
-  all_earned | 7_800          | :rule_of_78     | "2027-01-01"   | 0
+table Cancelled | premium: Cents | method: Method  | day: Str     | part: Cents {
+  next_month    | 36_500         | :daily          | "2026-02-01" | 34_800
+  by_halves     | 2_400          | :twenty_fourths | "2026-03-31" | 2_100
+  small         | 100            | :rule_of_78     | "2026-02-28" | 85
+  at_expiry     | 36_500         | :daily          | "2027-01-15" | 1_400
+  last_month    | 7_800          | :rule_of_78     | "2027-01-01" | 0
 }
 
-test "a refund may be more than was unearned at the end of the month before, up to the premium" {
-  held = each(Held.all)
-  start = "{refund_header}2026-01-15,12,{held.premium},{held.method.label},{held.cancelled}"
-  paid = each(held.unearned, held.unearned + 1, held.premium)
+test "a refund may be part of the premium or all of it, but not a cent more" {
+  one = each(Cancelled.all)
+  start = "{refund_header}2026-01-15,12,{one.premium},{one.method.label},{one.day}"
+  paid = each(one.part, one.part + 1, one.premium)
   expect parse("{start},{paid}")
-    == [cancel(policy("2026-01-15", 12, held.premium, held.method), held.cancelled, paid)]
-  expect parse("{start},{held.premium + 1}") fails InvalidLine { line: 2, problem: :bad_refund }
+    == [cancel(policy("2026-01-15", 12, one.premium, one.method), one.day, paid)]
+  expect parse("{start},{one.premium + 1}") fails InvalidLine { line: 2, problem: :bad_refund }
 }
 
 // This starts from a line of the file, since a drawn Policy only has the refunds that it allows.
@@ -224,7 +232,7 @@ test "a cancelled policy may have any refund from zero to its premium, on any da
   expect parse("{refund_header}{row}") == [cancel(cover.policy(premium), "{stopped}", paid)]
 }
 
-test "in the writing month, even the largest premium may be refunded whole" {
+test "even the largest premium may be refunded whole" {
   most = Int.max_value()
   method = each(Method.all)
   expect parse("{refund_header}2026-01-01,1,{most},{method.label},2026-01-31,{most}")
@@ -283,8 +291,8 @@ test "a name that has cancel or refund in it is refused, unless the proper colum
   }
 
   name.add(padding[after % padding.size])
-  names = with_note(required_names, place % 5, name)
-  cells = with_note(["2026-01-15", "12", "2400", "24ths"], place % 5, "1")
+  names = with_column(required_names, place % 5, name)
+  cells = with_column(["2026-01-15", "12", "2400", "24ths"], place % 5, "1")
   expect refused_line("\n{names}\n{cells}") == 2
   expect parse("{names},{proper}\n{cells},") == [policy("2026-01-15", 12, 2400, :twenty_fourths)]
 
@@ -327,49 +335,51 @@ test "the premiums may add up to exactly 2^63 - 1 cents, and no more" {
   }
 }
 
+fn expect_stray_quote_on(line: Int, text: Str) {
+  expect parse(text) fails InvalidLine { line, problem: :line_break }
+}
+
 test "a policy can't vanish between two stray quotes, such as ditto marks" {
-  expect parse("""
+  after_a_good_line = """
     written,term_months,premium_cents,method,insured
     2026-01-15,12,100,daily,Ames
     2026-01-16,12,200,daily,"
     2026-01-17,12,300,24ths,"
-    """) fails InvalidLine { line: 3, problem: :line_break }
+    """
+  expect_stray_quote_on(3, after_a_good_line)
 
-  // The quotes may hold the end of one line and the start of the next.
-  expect parse("""
+  in_a_middle_column = """
     written,term_months,insured,premium_cents,method
     2026-01-16,12,",200, Rule-of-78\r
     2026-01-17,12,",300,daily
-    """) fails InvalidLine { line: 2, problem: :line_break }
+    """
+  expect_stray_quote_on(2, in_a_middle_column)
 
-  expect parse("""
-    written,term_months,premium_cents,method,"insured
-    2026-01-15,12,100,daily,Ames"
-    """) fails InvalidLine { line: 1, problem: :line_break }
-}
-
-test "a mistyped policy can't vanish between two ditto marks either" {
-  mistyped = each("2026-02-30,12,240000,24ths", "2026-01-30,12,240000,24th")
-  expect parse("""
+  around_a_typo = """
     written,term_months,premium_cents,method,insured
     2026-01-15,12,2400,24ths,"
-    {mistyped},"
-    """) fails InvalidLine { line: 2, problem: :line_break }
-}
+    {each("2026-02-30,12,240000,24ths", "2026-01-30,12,240000,24th")},"
+    """
+  expect_stray_quote_on(2, around_a_typo)
 
-test "a stray quote that ends the header can't swallow the first policy" {
-  expect parse("""
-    written,term_months,premium_cents,method,"
-    2026-01-15,12,240000,24ths,"
-    """) fails InvalidLine { line: 1, problem: :line_break }
-}
-
-test "a policy can't vanish between two ditto marks if its line stops short" {
-  expect parse("""
+  ending_a_short_line = """
     written,term_months,premium_cents,method,insured,broker
     2026-01-15,12,2400,24ths,"
     2026-01-30,12,240000,24ths,",Bell
-    """) fails InvalidLine { line: 2, problem: :line_break }
+    """
+  expect_stray_quote_on(2, ending_a_short_line)
+
+  in_the_header = """
+    written,term_months,premium_cents,method,"insured
+    2026-01-15,12,100,daily,Ames"
+    """
+  expect_stray_quote_on(1, in_the_header)
+
+  ending_the_header = """
+    written,term_months,premium_cents,method,"
+    2026-01-15,12,240000,24ths,"
+    """
+  expect_stray_quote_on(1, ending_the_header)
 }
 
 // Which of a line's values are written in a way that can't be read.
@@ -384,35 +394,28 @@ fn Typos.cells(self) -> List<Text> {
   ]
 }
 
-type NoteColumn = Int where 0 <= it <= 4
-
 test "no line is lost between two stray quotes, wherever they are and whatever it says" (
   first: Typos,
   between: List<Typos?>,
   last: Typos,
-  column: NoteColumn,
+  position: Position,
   opens_in_header: Bool,
   is_crlf: Bool,
 ) {
   opening = each("\"", "\"Ames")
   closing = each("\"", "Bell\"")
   heading = if opens_in_header { opening } else { "note" }
-  var lines: List<Text> = [with_note(required_names, column, heading)]
-  if not opens_in_header { lines.push(with_note(first.cells(), column, opening)) }
+  var lines: List<Text> = [with_column(required_names, position, heading)]
+  if not opens_in_header { lines.push(with_column(first.cells(), position, opening)) }
   for line in between {
-    lines.push(line.map(one => with_note(one.cells(), column, "")) else "")
+    lines.push(line.map(one => with_column(one.cells(), position, "")) else "")
   }
 
-  lines.push(with_note(last.cells(), column, closing))
+  lines.push(with_column(last.cells(), position, closing))
 
   text = lines.join(if is_crlf { "\r\n" } else { "\n" })
   opening_line = if opens_in_header { 1 } else { 2 }
   expect parse(text) fails InvalidLine { line: opening_line, problem: :line_break }
-}
-
-fn with_note(take cells: List<Text>, column: NoteColumn, note: Text) -> Text {
-  cells.insert(column, note)
-  cells.join(",")
 }
 
 test "a quoted value on one line may have commas, doubled quotes, or a date and a method" {
