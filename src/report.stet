@@ -18,8 +18,8 @@ pub fn render(reserves: Table, movements: RollForward?) -> Text {
 
 pub fn summary_line(file: Summary) -> Text {
   totals = "policies: {file.policies}, cancelled: {file.cancelled}, premium: {money(file.premium)}"
-  if file.earliest is some(first) and file.latest is some(last) {
-    "{totals}, written: {first} to {last}\n"
+  if file.written is some(span) {
+    "{totals}, written: {span.earliest} to {span.latest}\n"
   } else {
     "{totals}\n"
   }

@@ -2,8 +2,10 @@
 import time { Date }
 import ./earning { Cents, Policy, total_fits }
 
-// The writing dates are none if there are no policies.
-pub data Summary { policies: Int, cancelled: Int, premium: Cents, earliest: Date?, latest: Date? }
+pub data Span { earliest: Date, latest: Date }
+
+// There's no span of writing dates if there are no policies.
+pub data Summary { policies: Int, cancelled: Int, premium: Cents, written: Span? }
 
 pub fn summarize(policies: [Policy]) -> Summary {
   proved require total_fits(policies)
@@ -15,10 +17,10 @@ pub fn summarize(policies: [Policy]) -> Summary {
     and result.premium == policies.sum(policy => policy.premium)
 
   // Every policy was written between the two dates, and some policy was written on each.
-  claim if result.earliest is some(first) and result.latest is some(last) {
-    policies.all(policy => first <= policy.written <= last)
-      and policies.any(policy => policy.written == first)
-      and policies.any(policy => policy.written == last)
+  claim if result.written is some(span) {
+    policies.all(policy => span.earliest <= policy.written <= span.latest)
+      and policies.any(policy => policy.written == span.earliest)
+      and policies.any(policy => policy.written == span.latest)
   } else {
     policies.is_empty()
   }
@@ -27,7 +29,12 @@ pub fn summarize(policies: [Policy]) -> Summary {
     policies: policies.size,
     cancelled: policies.count(policy => policy.cancelled is not none),
     premium: policies.sum(policy => policy.premium),
-    earliest: policies.min_by(policy => policy.written)?.written,
-    latest: policies.max_by(policy => policy.written)?.written,
+    written: writing_dates(policies),
   }
+}
+
+fn writing_dates(policies: [Policy]) -> Span? {
+  first = try policies.min_by(policy => policy.written)
+  last = try policies.max_by(policy => policy.written)
+  Span { earliest: first.written, latest: last.written }
 }
