@@ -31,6 +31,8 @@ Options is cli.Cli {
   policies as "POLICIES", first as "--from YYYY-MM", last as "--to YYYY-MM", out as "-o --out FILE"
 }
 
+// This is a function for the sake of its claim. The roll-forward needs consecutive months, and the
+// prover doesn't find that they are if the call of `through` is written in main.
 fn Options.valuation_months(self) -> List<YearMonth> {
   claim result == @first.through(@last) and movement.are_consecutive(result)
 

@@ -40,7 +40,13 @@ fn sets_zero_apart(colors: [Color]) -> Bool {
 const zero_shade = Color { red: 0xee, green: 0xf5, blue: 0xf9 }
 
 // These are spread evenly over the steps above zero. No channel may rise from one to the next.
-const stops: List<u32> = [0xb4dfe8, 0x6dbcd6, 0x358cbf, 0x1b5699, 0x0b2257]
+const stops: List<Color> = [
+  Color { red: 0xb4, green: 0xdf, blue: 0xe8 },
+  Color { red: 0x6d, green: 0xbc, blue: 0xd6 },
+  Color { red: 0x35, green: 0x8c, blue: 0xbf },
+  Color { red: 0x1b, green: 0x56, blue: 0x99 },
+  Color { red: 0x0b, green: 0x22, blue: 0x57 },
+]
 
 const ramp: Ramp = List.filled_by(darkest_step + 1, step => color_of(step))
 
@@ -50,7 +56,8 @@ fn color_of(step: Step) -> Color {
   span = darkest_step - 1
   along = (step - 1) * (stops.size - 1)
   stop = min(along / span, stops.size - 2)
-  light = srgb(stops[stop]).mix(srgb(stops[stop + 1]), F32(along - stop * span) / F32(span))
+  share = F32(along - stop * span) / F32(span)
+  light = srgb(stops[stop].packed()).mix(srgb(stops[stop + 1].packed()), share)
   [red, green, blue, _] = light.opaque().to_packed().le_bytes()
   Color { red, green, blue }
 }

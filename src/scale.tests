@@ -23,7 +23,7 @@ expect shade(0, 0) == ramp[0]
 expect shade(1, Int.max_value()) == Color { red: 0xb4, green: 0xdf, blue: 0xe8 }
 expect shade(50, 100) == Color { red: 0x35, green: 0x8c, blue: 0xbf }
 
-test "every tenth of the scale is plainly darker than the one before" {
+test "every tenth of the scale has under 90% of the luminance of the one before" {
   tenth = each(1..=10)
   expect shade(tenth, 10).luminance() < 0.9 * shade(tenth - 1, 10).luminance()
 }
