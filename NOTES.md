@@ -38,7 +38,6 @@
 - Only a line with nothing on it is empty. One of just spaces or commas is refused.
 - A premium may be zero, but not negative.
 - A policy has to expire by the end of 9999.
-- Amounts are read in cents, and shown in whole units with two decimals and no currency sign.
 - A writing month has no row if it has nothing unearned in any of the valuation months. Its
   policies still count in the roll-forward.
 - A roll-forward from 0000-01, which has no month before it, opens at zero.
