@@ -214,8 +214,10 @@ fn add_cells(edit picture: Drawing, reserves: Table, grid: Grid, largest: Cents)
 
   for index, row in reserves.rows {
     for column, cell in row.cells {
-      // The earlier rows are painted, and so is this one up to this column, apart from blanks.
+      // The earlier rows are painted.
       invariant fills_cells(picture.rectangles, reserves.rows[..index], grid)
+
+      // So is this one up to this column, apart from blanks.
       invariant every done in 0..column {
         row.cells[done] is none
           or any area in picture.rectangles { grid.is_cell(area, index, done) }

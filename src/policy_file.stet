@@ -150,12 +150,11 @@ fn read_header(text: Str, line: Size) -> Header {
 
   headings = read_cells(text, line)
   names = headings.map(name => name.trim().lower_ascii())
-  for done, column in Column.all {
-    invariant every i in 0..done { Column.all[i].problem_in(names) is none }
-
+  for column in Column.all {
     if column.problem_in(names) is some(problem) { fail InvalidLine { line, problem } }
   }
 
+  // A misnamed column is only reported if the header has no other mistake.
   for done, column in Column.all {
     invariant every i in 0..done { Column.all[i].misnamed_in(names) is none }
 
@@ -168,6 +167,7 @@ fn read_header(text: Str, line: Size) -> Header {
   Header { names, positions: Column.all.map(column => column.position_in(names)) }
 }
 
+// The table of columns agrees with the names that the claims spell out.
 proof fn checks_are_enough(names: [Text]) {
   require every column in Column.all {
     column.problem_in(names) is none and column.misnamed_in(names) is none
@@ -176,6 +176,7 @@ proof fn checks_are_enough(names: [Text]) {
   claim has_each_column_once(names)
   claim overlooks_no_column(names)
 
+  // The prover only looks at the columns that are named here.
   prove Column.written.problem_in(names) is none
   prove Column.term_months.problem_in(names) is none
   prove Column.premium_cents.problem_in(names) is none
